@@ -1,0 +1,23 @@
+# Notes
+
+## Open questions
+- **What is the desk's layout?** SPEC.md names its parts but not its columns. The layout in README.md is ours, and so are the reason codes.
+- **When does a debit happen?** We take the moment that its batch is screened, and seven days are 168 hours. The file carries no date, so a client can't date its way around a limit. A weekly batch that comes five minutes earlier than last week's still meets last week's debits.
+- **May a limit be lowered below what the last seven days have used?** We refuse that, since the account would then be over its limit. It can be lowered to exactly what's used. A window that has already ended is judged by the limit that it had then.
+- **What happens to an item for an account that has no limit?** It's rejected, with a reason code of its own.
+
+## Rules that must always hold
+1. An account's accepted debits in any seven days never add up to more than its limit.
+2. An item is rejected only if its account has no limit, or it doesn't fit in what's left of the limit at its place in the file.
+3. A batch whose trailer doesn't match its items is refused whole, and nothing in it is applied.
+4. The return file lists exactly the rejected items, in file order, each once.
+5. A batch is applied once, however often it's sent. Its debits, record and files are saved together or not at all, and its record and files never change.
+6. Only the desk's operators can see or change anything.
+
+## Other rules
+- A rejected item uses none of the limit, so a smaller item after it can still be accepted.
+- An item that brings an account exactly to its limit is accepted.
+- A debit stops counting exactly 168 hours after it was accepted.
+- If the machine's clock is set back, an account's time stands still until the clock has caught up, so none of its debits stops counting early.
+- A batch may have no items, and an item may be for zero cents.
+- Raising a limit doesn't bring back an item that was rejected. The client sends it again in a new batch.
