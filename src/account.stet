@@ -1,5 +1,8 @@
-// An account, and its limit.
+// An account: its limit, and the debits that count against it.
+import maps
 import server/store
+
+pub const seven_days = 168h
 
 // Codes have no lower-case letters, so that one account can't be spelled in two ways.
 pub fn is_code(text: Str, max_size: Int) -> Bool {
@@ -11,7 +14,59 @@ pub type AccountId = Text where is_code(it, 20)
 // As much as the total in a batch's trailer can hold.
 pub type Cents = Int where 0 <= it <= 999_999_999_999_999_999
 
-pub type Account { pub readonly limit: Cents }
+// `debits` has what was accepted at each moment of the seven days up to `as_of`.
+pub type Account {
+  pub readonly limit: Cents,
+  pub readonly as_of: Moment,
+  pub readonly debits: Map<Moment, Cents>,
+}
+  claim maps.sum(@debits, cents => cents) <= @limit
+
 pub Account is store.Row
 
-pub fn Account.new(limit: Cents) -> Account { Account { limit } }
+// The limit can't be set below what the last seven days have used.
+pub data LimitTooLow { used: Cents }
+
+pub fn Account.new(limit: Cents, now: Moment) -> Account {
+  Account { limit, as_of: now, debits: Map() }
+}
+
+pub fn Account.used(self) -> Cents { Int(maps.sum(@debits, cents => cents)) }
+
+pub fn Account.available(self) -> Cents { @limit - @used() }
+
+// Returns the account as it stands at `now`, without the debits that have stopped counting. Its
+// time never goes back, since a window that ended earlier could hold debits that are forgotten.
+pub fn Account.at(self, now: Moment) -> Account {
+  claim result.limit == @limit and result.as_of == max(@as_of, now)
+  claim every time: Moment {
+    result.debits.get(time) == if result.as_of - time < 168h { @debits.get(time) } else { none }
+  }
+
+  as_of = max(@as_of, now)
+  var debits = copy @debits
+  debits.retain((time, _) => as_of - time < seven_days)
+  Account { limit: @limit, as_of, debits }
+}
+
+pub fn Account.debit(edit self, amount: Cents) {
+  require amount <= @available()
+  claim @limit == old @limit and @as_of == old @as_of
+  claim @used() == old @used() + amount
+
+  // The debit is recorded at the account's time, and the earlier ones stay as they were.
+  claim every time: Moment {
+    time == @as_of or @debits.get(time) == (old @debits).get(time)
+  }
+
+  if amount > 0 { @debits[@as_of] = (@debits.get(@as_of) else 0) + amount }
+}
+
+pub fn Account.set_limit(edit self, limit: Cents) {
+  claim fails == (limit < old @used())
+  claim @limit == if succeeds { limit } else { old @limit }
+  claim @as_of == old @as_of and identical(@debits, old @debits)
+
+  if limit < @used() { fail LimitTooLow { used: @used() } }
+  @limit = limit
+}

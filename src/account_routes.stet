@@ -3,18 +3,41 @@ import error
 import json { Json }
 import server/http { Request, Response, SignedIn }
 import server/verbs { Verbs }
-import ./account { Account, AccountId, Cents }
+import ./account { Account, AccountId, Cents, LimitTooLow }
 import ./state { database }
 
-pub fn add_routes(edit router: http.Router<Text>) { router.write("PUT /accounts/:id", set_limit) }
+pub fn add_routes(edit router: http.Router<Text>) {
+  router.read("GET /accounts/:id", show)
+  router.write("PUT /accounts/:id", set_limit)
+}
+
+data AccountView is Json { account: Text, limit_cents: Int, used_cents: Int, available_cents: Int }
+
+fn view(id: Str, account: Account) -> AccountView {
+  AccountView {
+    account: id,
+    limit_cents: account.limit,
+    used_cents: account.used(),
+    available_cents: account.available(),
+  }
+}
+
+fn show(_: SignedIn<Text>, request: Request, id: Str) -> AccountView {
+  now = Clock.now()
+  database.read(request, state => view(id, error.found(state.accounts.get(id)).at(now)))
+}
 
 data NewLimit is Json { limit_cents: Cents }
-data AccountView is Json { account: Text, limit_cents: Int }
 
 fn set_limit(operator: SignedIn<Text>, request: Request, id: Str, new: NewLimit) -> Response {
   error.check(AccountId.of(id) is not none, "an account is 1 to 20 capitals, digits and hyphens")
-  database.write(request, operator, (state, _) => {
-    state.accounts.put(id, Account(new.limit_cents))
-    http.json_of(200, AccountView { account: id, limit_cents: new.limit_cents })
+  database.write(request, operator, (state, tx) => {
+    var account = (state.accounts.get(id) else Account(new.limit_cents, tx.now)).at(tx.now)
+    account.set_limit(new.limit_cents) catch LimitTooLow { used } {
+      fail error.conflict("the last seven days have used {used} cents", code: "limit_too_low")
+    }
+
+    state.accounts.put(id, account)
+    http.json_of(200, view(id, account))
   })
 }

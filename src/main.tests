@@ -21,6 +21,9 @@ fn set_limit(account: Str, cents: Int) -> Reply {
 test "an operator sets an account's limit" {
   with_server(() => {
     expect set_limit("A-1", 500).int_at("limit_cents") == 500
+    expect set_limit("A-1", 300).status() == 200
+    expect ann().get("/accounts/A-1").int_at("available_cents") == 300
+    expect ann().get("/accounts/A-2").status() == 404
     expect set_limit("A-1", -1).status() == 400
     expect set_limit("a-1", 500).status() == 400
     expect set_limit("A".repeat(21), 500).status() == 400
@@ -30,6 +33,7 @@ test "an operator sets an account's limit" {
 test "only an operator can see or change anything" {
   with_server(() => {
     for stranger in [anonymous(), anonymous().with_header("authorization", "Bearer a-guess")] {
+      expect stranger.get("/accounts/A").status() == 401
       expect stranger.put("/accounts/A", `{"limit_cents":5}`).status() == 401
     }
   })

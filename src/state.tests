@@ -10,7 +10,7 @@ fn is_allowed(before: State, make_edit: fn(edit State)) -> Bool {
 
 test "an account is never removed" {
   var before = State {}
-  before.accounts.put("A", Account(100))
-  expect is_allowed(before, state => state.accounts.put("B", Account(100)))
+  before.accounts.put("A", Account(100, Moment.epoch()))
+  expect is_allowed(before, state => state.accounts.put("B", Account(100, Moment.epoch())))
   expect not is_allowed(before, state => state.accounts.remove("A"))
 }
