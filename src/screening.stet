@@ -1,0 +1,109 @@
+// Decides which of a batch's items are accepted, and adds up the results.
+import ./account { Cents }
+import ./batch { Item }
+
+// The codes are ISO 20022's for "amount exceeds agreed limit" and "incorrect account number".
+pub table Reason  | code: Str {
+  over_limit      | "AM14"
+  unknown_account | "AC01"
+}
+
+// An item is accepted if it has no rejection.
+pub data Outcome { item: Item, rejection: Reason? }
+
+pub spec fn accepted_cents(outcomes: [Outcome], account: Str) -> Int {
+  outcomes.sum(it => if it.item.account == account and it.rejection is none {
+    it.item.amount
+  } else {
+    0
+  })
+}
+
+// Whether `outcome` is right, for an account that had `available` cents left before the batch.
+pub spec fn is_right(outcome: Outcome, earlier: [Outcome], available: Cents?) -> Bool {
+  cents = available else return outcome.rejection == :unknown_account
+  if accepted_cents(earlier, outcome.item.account) + outcome.item.amount > cents {
+    outcome.rejection == :over_limit
+  } else {
+    outcome.rejection is none
+  }
+}
+
+// `available` has what's left of each account's limit, and lacks the accounts that have none.
+pub fn screen(items: [Item], available: Map<Text, Cents>) -> List<Outcome> {
+  claim result.size == items.size
+  claim every i, outcome in result {
+    outcome.item == items[i] and is_right(outcome, result[..i], available.get(outcome.item.account))
+  }
+
+  // No account gives more than it has left.
+  claim every account: Text {
+    accepted_cents(result, account) <= (available.get(account) else 0)
+  }
+
+  var left = copy available, outcomes = List<Outcome>()
+  for done, item in items {
+    invariant outcomes.size == done
+    invariant every i, outcome in outcomes {
+      outcome.item == items[i]
+        and is_right(outcome, outcomes[..i], available.get(outcome.item.account))
+    }
+
+    invariant every account: Text {
+      left.has(account) == available.has(account)
+        and (left.get(account) else 0) + accepted_cents(outcomes, account)
+          == (available.get(account) else 0)
+    }
+
+    outcomes.push(Outcome { item, rejection: take_from(edit left, item) })
+  }
+
+  outcomes
+}
+
+fn take_from(edit left: Map<Text, Cents>, item: Item) -> Reason? {
+  cents = left.get(item.account) else return :unknown_account
+  if item.amount > cents { return :over_limit }
+  left[item.account] = cents - item.amount
+  none
+}
+
+pub data Totals {
+  accepted_count: Int = 0,
+  accepted_cents: Int = 0,
+  rejected_count: Int = 0,
+  rejected_cents: Int = 0,
+}
+
+fn Totals.add(edit self, outcome: Outcome) {
+  if outcome.rejection is none {
+    @accepted_count += 1
+    @accepted_cents += outcome.item.amount
+  } else {
+    @rejected_count += 1
+    @rejected_cents += outcome.item.amount
+  }
+}
+
+pub fn totals(outcomes: [Outcome]) -> Totals {
+  var sum = Totals {}
+  for outcome in outcomes { sum.add(outcome) }
+  sum
+}
+
+pub fn totals_by_account(outcomes: [Outcome]) -> Map<Text, Totals> {
+  claim every account: Text {
+    (result.get(account)?.accepted_cents else 0) == accepted_cents(outcomes, account)
+  }
+
+  var sums = Map<Text, Totals>()
+  for done, outcome in outcomes {
+    invariant every account: Text {
+      (sums.get(account)?.accepted_cents else 0) == accepted_cents(outcomes[..done], account)
+    }
+
+    sums.get_or_insert(outcome.item.account, Totals {}).add(outcome)
+  }
+
+  sums
+}
