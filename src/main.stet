@@ -4,15 +4,24 @@
 import cores
 import settings
 import system
+import server/attachments
 import server/auth
 import server/config
 import server/http
 import server/saved_state
 import ./account_routes
+import ./batch_routes
 import ./state { database }
+
+// The desk keeps every batch, and owns all of the files, so a quota would only stop its work.
+const file_limits = attachments.Options {
+  max_bytes_per_owner: system.no_limit,
+  max_files_per_owner: 10_000_000,
+}
 
 fn add_routes(edit router: http.Router<Text>) {
   account_routes.add_routes(edit router)
+  batch_routes.add_routes(edit router)
   router.health("/healthz", () => true)
 }
 
@@ -25,7 +34,7 @@ fn main() {
 
   // Check the settings first, since opening the data may upgrade it, and that can't be undone.
   http_config.validate(host)
-  with saved_state.Store = database.open() {
+  with saved_state.Store = database.open(saved_state.Options { files: file_limits }) {
     cores.each(config.core_count(port), _ => {
       http.serve(
         host,

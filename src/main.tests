@@ -1,6 +1,8 @@
 // These tests run the real server on a simulated network, disk and clock.
 import json
-import server/scenarios { Reply, TestClient, anonymous, as_user }
+import server/scenarios {
+  Reply, TestClient, anonymous, as_user, count_files_containing, move_clock, power_loss, start,
+}
 
 with scenarios
 
@@ -18,6 +20,32 @@ fn set_limit(account: Str, cents: Int) -> Reply {
   ann().put("/accounts/{account}", json.object().put("limit_cents", cents).finish())
 }
 
+fn used(account: Str) -> Int { ann().get("/accounts/{account}").int_at("used_cents") }
+
+// The items' references are I0, I1 and so on.
+fn batch_file(number: Int, debits: [(Str, Int)]) -> Text {
+  var file = "HACME      {number.zero_pad(8)}\n"
+  for index, (account, cents) in debits {
+    file.add("DI{"{index}".pad_end(15)}{account.pad_end(20)}{cents.zero_pad(12)}\n")
+  }
+
+  file + "T{debits.size.zero_pad(5)}{debits.sum(debit => debit.1).zero_pad(18)}\n"
+}
+
+fn post_file(file: Str) -> Reply { ann().post("/batches", file, :text) }
+
+fn post_batch(number: Int, debits: [(Str, Int)]) -> Reply { post_file(batch_file(number, debits)) }
+
+fn download(batch: Reply, part: Str) -> Reply { ann().get("/batches/{batch.text_at("id")}/{part}") }
+
+// The reference and the code of each item in a batch's return file.
+fn returned(batch: Reply) -> List<Text> {
+  file = download(batch, "return").body
+  file.lines()
+    .filter(line => line.starts_with("X"))
+    .map(line => "{line[1..17].trim()} {line[49..]}")
+}
+
 test "an operator sets an account's limit" {
   with_server(() => {
     expect set_limit("A-1", 500).int_at("limit_cents") == 500
@@ -32,9 +60,91 @@ test "an operator sets an account's limit" {
 
 test "only an operator can see or change anything" {
   with_server(() => {
+    id = post_batch(1, []).text_at("id")
     for stranger in [anonymous(), anonymous().with_header("authorization", "Bearer a-guess")] {
-      expect stranger.get("/accounts/A").status() == 401
+      for path in [
+        "/accounts/A",
+        "/batches/{id}",
+        "/batches/{id}/original",
+        "/batches/{id}/return",
+      ] {
+        expect stranger.get(path).status() == 401
+      }
+
+      expect stranger.post("/batches", batch_file(2, []), :text).status() == 401
       expect stranger.put("/accounts/A", `{"limit_cents":5}`).status() == 401
     }
+  })
+}
+
+test "a batch is screened, and its record and files outlast a power failure" {
+  with_server(() => {
+    _ = set_limit("A", 100)
+    file = batch_file(7, [("A", 70), ("B", 5), ("A", 80), ("A", 30)])
+    batch = post_file(file)
+    expect batch.status() == 201
+    expect batch.text_at("client") == "ACME" and batch.int_at("number") == 7
+    expect batch.text_at("operator") == "ann"
+    expect batch.json_at("totals")
+      == `{"accepted_count":2,"accepted_cents":100,"rejected_count":2,"rejected_cents":85}`
+
+    power_loss()
+    start([])
+    expect used("A") == 100
+    expect ann().get("/batches/{batch.text_at("id")}").body == batch.body
+    expect download(batch, "original").body == file
+    expect returned(batch) == ["I1 AC01", "I2 AM14"]
+    expect download(batch, "return").contains("ACME-00000007-return.txt")
+    expect ann().get("/batches/nothing/return").status() == 404
+  })
+}
+
+test "earlier batches count for seven days" {
+  with_server(() => {
+    _ = set_limit("A", 100)
+    expect returned(post_batch(1, [("A", 60)])).is_empty()
+    move_clock(167h + 59m)
+    expect returned(post_batch(2, [("A", 41), ("A", 40)])) == ["I0 AM14"]
+    expect set_limit("A", 99).text_at("error") == "limit_too_low"
+    move_clock(1m)
+    expect used("A") == 40
+    expect set_limit("A", 99).int_at("available_cents") == 59
+    expect returned(post_batch(3, [("A", 60), ("A", 59)])) == ["I0 AM14"]
+  })
+}
+
+test "a bad file is refused whole, and can be sent again once it's mended" {
+  with_server(() => {
+    _ = set_limit("A", 100)
+    file = batch_file(1, [("A", 10), ("A", 20)])
+    for (good, bad, message) in [
+      ("T00002", "T00003", "the trailer's count is 3, but the file's is 2"),
+      ("030\n", "031\n", "the trailer's total is 31 cents, but the items add up to 30"),
+      ("I1", "I0", "line 3 has the reference of an earlier item"),
+      ("020\n", ".20\n", "line 3 should have an amount in cents, of 12 digits"),
+    ] {
+      refusal = post_file(file.replace(good, bad))
+      expect refusal.status() == 422 and refusal.text_at("message") == message
+    }
+
+    expect used("A") == 0 and count_files_containing("HACME") == 0
+    expect post_file(file).status() == 201
+    expect used("A") == 30 and count_files_containing("HACME") == 1
+  })
+}
+
+test "a batch is applied once, however often it's sent" {
+  with_server(() => {
+    _ = set_limit("A", 100)
+    file = batch_file(1, [("A", 10)])
+    first = post_file(file)
+    repeat = post_file(file)
+    expect repeat.status() == 200 and repeat.body == first.body
+    expect post_batch(1, [("A", 11)]).text_at("error") == "number_used"
+    expect used("A") == 10
+
+    // Each client has its own numbers.
+    expect post_file(file.replace("ACME", "BOLT")).status() == 201
+    expect used("A") == 20
   })
 }

@@ -1,4 +1,5 @@
 // Decides which of a batch's items are accepted, and adds up the results.
+import json { Json }
 import ./account { Cents }
 import ./batch { Item }
 
@@ -68,7 +69,7 @@ fn take_from(edit left: Map<Text, Cents>, item: Item) -> Reason? {
   none
 }
 
-pub data Totals {
+pub data Totals is Json {
   accepted_count: Int = 0,
   accepted_cents: Int = 0,
   rejected_count: Int = 0,

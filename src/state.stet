@@ -1,20 +1,50 @@
 // The stored data, and the rules that it follows. Rows are kept in memory, and each change is
-// synced to a log on disk before its response is sent.
+// synced to a log on disk before its response is sent. Files are kept on disk.
+import server/attachments
 import server/saved_state { Tx }
 import server/store
-import ./account { Account }
+import ./batch { Header }
+import ./ledger { Accounts }
+import ./screening { Totals }
 
-pub type State { pub accounts: store.Table<Text, Account> = store.Table() }
+// The record of a batch that has been screened.
+pub data Screened {
+  header: Header,
+  operator: Text,
+  screened_at: Moment,
+  totals: Totals,
+  original: attachments.File,
+  return_file: attachments.File,
+}
+
+pub data ScreenedIndexes { client_and_number: store.Index<(Text, Int)> }
+
+ScreenedIndexes is store.Indexes<Text, Screened> {
+  fn add_keys(edit self, _id: Text, screened: Screened) {
+    @client_and_number.add_unique((screened.header.client, screened.header.number))
+  }
+}
+
+pub type State {
+  pub accounts: Accounts = store.Table(),
+  pub batches: store.Table<Text, Screened, store.InMemory, ScreenedIndexes> = store.Table(),
+}
+
 pub State is store.Tables
 
 pub const database = saved_state.Database<State>.new()
 
 pub State is saved_state.Stored {
+  keeps_files = true
+
   // This runs after every change. If a rule is broken, nothing is saved.
   fn rules(before: State, after: State, edit tx: Tx) {
-    State { accounts } = after
+    State { accounts, batches } = after
 
     accounts_stay = accounts.all_changes(before.accounts, (_, _, account) => account is not none)
     tx.guard_rule("an account is never removed", accounts_stay)
+
+    batches_stay = batches.all_old_rows(before.batches, _ => false)
+    tx.guard_rule("a screened batch never changes", batches_stay)
   }
 }

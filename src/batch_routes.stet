@@ -1,0 +1,68 @@
+// The routes for batches and their files.
+import error
+import json { Json }
+import server/attachments
+import server/http { Request, Response, SignedIn }
+import server/verbs { Verbs }
+import ./screening { Totals }
+import ./state { database, Screened }
+import ./upload
+
+// The largest file that the layout allows is 5.1 MB.
+const upload_limits = http.Options { max_body: 6_000_000, cpu: 5s }
+
+pub fn add_routes(edit router: http.Router<Text>) {
+  router.with(upload_limits, group => group.write("POST /batches", add))
+  router.read("GET /batches/:id", show)
+  router.stream("GET /batches/:id/original", download_original)
+  router.stream("GET /batches/:id/return", download_return_file)
+}
+
+data BatchView is Json {
+  id: Text,
+  client: Text,
+  number: Int,
+  operator: Text,
+  screened_at: Moment,
+  totals: Totals,
+}
+
+fn view(id: Str, screened: Screened) -> BatchView {
+  BatchView {
+    id,
+    client: screened.header.client,
+    number: screened.header.number,
+    operator: screened.operator,
+    screened_at: screened.screened_at,
+    totals: screened.totals,
+  }
+}
+
+fn add(operator: SignedIn<Text>, request: Request, file: http.Body) -> Response {
+  receipt = upload.receive(operator, request, file.bytes)
+  http.json_of(if receipt.is_repeat { 200 } else { 201 }, view(receipt.id, receipt.screened))
+}
+
+fn find(request: Request, id: Str) -> Screened {
+  error.found(database.read(request, state => state.batches.get(id)))
+}
+
+fn show(_: SignedIn<Text>, request: Request, id: Str) -> BatchView { view(id, find(request, id)) }
+
+fn file_name(screened: Screened, ending: Str) -> Text {
+  "{screened.header.client}-{screened.header.number.zero_pad(8)}{ending}"
+}
+
+fn download_original(_: SignedIn<Text>, edit out: http.Stream, request: Request, id: Str) {
+  screened = find(request, id)
+  send(request, screened.original, file_name(screened, ".txt"), edit out)
+}
+
+fn download_return_file(_: SignedIn<Text>, edit out: http.Stream, request: Request, id: Str) {
+  screened = find(request, id)
+  send(request, screened.return_file, file_name(screened, "-return.txt"), edit out)
+}
+
+fn send(request: Request, file: attachments.File, name: Str, edit out: http.Stream) {
+  attachments.send(request, database.upload_folder(), file, "text/plain", name, edit out)
+}

@@ -1,0 +1,106 @@
+// Takes an uploaded batch: reads it, screens it, and saves the result with its files.
+import error
+import server/attachments
+import server/http { Request, SignedIn }
+import server/saved_state { Tx }
+import ./batch { Batch, Mismatch }
+import ./layout { Malformed }
+import ./ledger
+import ./return_file
+import ./screening
+import ./state { database, Screened, State }
+
+// A repeat is a file that had been screened already, so nothing was applied this time.
+pub data Receipt { id: Text, screened: Screened, is_repeat: Bool }
+
+pub fn receive(operator: SignedIn<Text>, request: Request, file: [u8]) -> Receipt {
+  batch = request.compute(() => Frozen.of(read_or_refuse(file)))
+
+  // A file has to be on disk before the change that refers to it, so the return file is drafted
+  // first. If another batch, a new limit or the passing of time makes the draft wrong meanwhile,
+  // nothing is saved, and we draft again. The request's time limit ends this loop.
+  loop {
+    now = Clock.now()
+    draft = database.read(request, state => {
+      return_file.write(batch.header, ledger.decide(state.accounts, batch.items, now))
+    })
+
+    receipt = attachments.create_many(
+      operator,
+      "desk",
+      database.upload_folder(),
+      [file, draft.bytes],
+      database,
+      (state, tx, files) => save(edit state, edit tx, batch, draft, files[0], files[1]),
+    )
+
+    return receipt else continue
+  }
+}
+
+// Returns none, and changes nothing, if `draft` isn't the right return file any longer.
+fn save(
+  edit state: State,
+  edit tx: Tx,
+  batch: Batch,
+  draft: Str,
+  original: attachments.File,
+  stored_draft: attachments.File,
+) -> Receipt? {
+  header = batch.header
+  earlier = state.batches.find(it => it.client_and_number, (header.client, header.number))
+  if earlier is some((id, screened)) {
+    if screened.original.sha256 != original.sha256 {
+      fail error.conflict("the client has sent another file with this number", code: "number_used")
+    }
+
+    return Receipt { id, screened, is_repeat: true }
+  }
+
+  outcomes = ledger.decide(state.accounts, batch.items, tx.now)
+  if return_file.write(header, outcomes) != draft { return none }
+  _ = ledger.debit_accepted(edit state.accounts, outcomes, tx.now)
+
+  id = tx.new_id()
+  screened = Screened {
+    header,
+    operator: tx.user_id,
+    screened_at: tx.now,
+    totals: screening.totals(outcomes),
+    original,
+    return_file: stored_draft,
+  }
+
+  state.batches.insert(id, screened)
+  Receipt { id, screened, is_repeat: false }
+}
+
+fn read_or_refuse(file: [u8]) -> Batch {
+  layout.read_batch(file) catch refusal {
+    fail match refusal {
+      Malformed { line, expected } =>
+        error.new(422, "line {line} should have {expected.description}", code: "malformed")
+      Mismatch(mismatch) => mismatch_error(mismatch)
+    }
+  }
+}
+
+fn mismatch_error(mismatch: Mismatch) -> error.Error {
+  match mismatch {
+    :count(stated, actual) => error.new(
+      422,
+      "the trailer's count is {stated}, but the file's is {actual}",
+      code: "count_mismatch",
+    )
+    :total(stated, actual) => error.new(
+      422,
+      "the trailer's total is {stated} cents, but the items add up to {actual}",
+      code: "total_mismatch",
+    )
+    :repeated_reference(index) => error.new(
+      422,
+      "line {index + 2} has the reference of an earlier item",
+      code: "repeated_reference",
+    )
+  }
+}
