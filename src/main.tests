@@ -1,7 +1,9 @@
 // These tests run the real server on a simulated network, disk and clock.
 import json
+import tasks
 import server/scenarios {
-  Reply, TestClient, anonymous, as_user, count_files_containing, move_clock, power_loss, start,
+  Reply, TestClient, anonymous, as_user, count_files_containing, move_clock, power_loss,
+  set_disk_fault, start,
 }
 
 with scenarios
@@ -146,5 +148,71 @@ test "a batch is applied once, however often it's sent" {
     // Each client has its own numbers.
     expect post_file(file.replace("ACME", "BOLT")).status() == 201
     expect used("A") == 20
+  })
+}
+
+test "batches that arrive together share a limit, and each return file tells the truth" {
+  with_server(() => {
+    _ = set_limit("A", 100)
+    batches =
+      simulate(only: [], () => tasks.map_index(3, i => post_batch(i, [("A", 60), ("A", 30)])))
+    expect batches.map(batch => returned(batch).join(", ")).sorted()
+      == ["", "I0 AM14, I1 AM14", "I0 AM14, I1 AM14"]
+    expect batches.all(batch => batch.int_at("totals.rejected_count") == returned(batch).size)
+    expect used("A") == 90
+  })
+}
+
+test "a file that's sent twice at once is applied once" {
+  with_server(() => {
+    _ = set_limit("A", 100)
+    replies = simulate(only: [], () => tasks.map_index(2, _ => post_batch(1, [("A", 10)])))
+    expect replies.map(reply => reply.status()).sorted() == [200, 201]
+    expect used("A") == 10
+  })
+}
+
+test "a limit that's lowered during an upload is either refused or obeyed" {
+  with_server(() => {
+    _ = set_limit("A", 100)
+    (batch, lowered) = simulate(only: [], () => {
+      tasks.all(() => post_batch(1, [("A", 60)]), () => set_limit("A", 50))
+    })
+
+    if lowered.status() == 200 {
+      expect used("A") == 0 and returned(batch) == ["I0 AM14"]
+    } else {
+      expect lowered.status() == 409 and used("A") == 60 and returned(batch).is_empty()
+    }
+  })
+}
+
+test "a debit that ends while an upload is being stored no longer counts against it" {
+  with_server(() => {
+    _ = set_limit("A", 100)
+    _ = post_batch(1, [("A", 100)])
+    move_clock(168h - 1s)
+    set_disk_fault(:slow(2s))
+    batch = post_batch(2, [("A", 70)])
+    expect returned(batch).is_empty() and used("A") == 70
+  })
+}
+
+// This runs many times, each with a crash, a power loss, a full disk or a failed sync at another
+// step of the upload.
+test "whatever fails, a batch is saved whole or not at all, and a retry applies it once" {
+  with_server(() => {
+    _ = set_limit("A", 100)
+    _ = set_limit("B", 100)
+    file = batch_file(1, [("A", 30), ("A", 80), ("B", 30)])
+    first = simulate(() => post_file(file))
+    was_applied = used("A") == 30
+    expect (used("A"), used("B")) == if was_applied { (30, 30) } else { (0, 0) }
+    if first.end is :status(201) { expect was_applied }
+
+    retry = post_file(file)
+    expect retry.status() == if was_applied { 200 } else { 201 }
+    expect used("A") == 30 and used("B") == 30
+    expect download(retry, "original").body == file and returned(retry) == ["I1 AM14"]
   })
 }
