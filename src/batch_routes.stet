@@ -3,9 +3,11 @@ import error
 import json { Json }
 import server/attachments
 import server/http { Request, Response, SignedIn }
+import server/sheets
 import server/verbs { Verbs }
 import ./screening { Totals }
 import ./state { database, Screened }
+import ./summary
 import ./upload
 
 // The largest file that the layout allows is 5.1 MB.
@@ -16,6 +18,9 @@ pub fn add_routes(edit router: http.Router<Text>) {
   router.read("GET /batches/:id", show)
   router.stream("GET /batches/:id/original", download_original)
   router.stream("GET /batches/:id/return", download_return_file)
+  router.with(http.Options { cpu: 5s }, group => {
+    group.read("GET /batches/:id/summary", download_summary)
+  })
 }
 
 data BatchView is Json {
@@ -65,4 +70,12 @@ fn download_return_file(_: SignedIn<Text>, edit out: http.Stream, request: Reque
 
 fn send(request: Request, file: attachments.File, name: Str, edit out: http.Stream) {
   attachments.send(request, database.upload_folder(), file, "text/plain", name, edit out)
+}
+
+fn download_summary(_: SignedIn<Text>, request: Request, id: Str) -> Response {
+  database.read(request, state => {
+    screened = error.found(state.batches.get(id))
+    summaries = state.summaries.get(id) else panic("a batch is saved with its summary")
+    sheets.download(file_name(screened, "-summary.csv"), summary.sheet(summaries))
+  })
 }

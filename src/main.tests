@@ -1,4 +1,5 @@
 // These tests run the real server on a simulated network, disk and clock.
+import csv
 import json
 import tasks
 import server/scenarios {
@@ -69,6 +70,7 @@ test "only an operator can see or change anything" {
         "/batches/{id}",
         "/batches/{id}/original",
         "/batches/{id}/return",
+        "/batches/{id}/summary",
       ] {
         expect stranger.get(path).status() == 401
       }
@@ -98,6 +100,29 @@ test "a batch is screened, and its record and files outlast a power failure" {
     expect returned(batch) == ["I1 AC01", "I2 AM14"]
     expect download(batch, "return").contains("ACME-00000007-return.txt")
     expect ann().get("/batches/nothing/return").status() == 404
+  })
+}
+
+test "the summary has each account's totals, as they were when the batch was screened" {
+  with_server(() => {
+    _ = set_limit("B", 100)
+    _ = set_limit("007", 50)
+    _ = post_batch(1, [("B", 15)])
+    batch = post_batch(2, [("B", 70), ("C", 5), ("B", 80), ("007", 9), ("B", 10)])
+    _ = set_limit("B", 500)
+    _ = post_batch(3, [("B", 1)])
+
+    sheet = download(batch, "summary")
+    expect sheet.header("content-type") == "text/csv; charset=utf-8"
+    expect csv.rows(sheet.body, ',').map(cells => cells.join(",")) == [
+      "account,accepted_count,accepted_cents,rejected_count,rejected_cents,"
+        + "limit_cents,used_before_cents,available_after_cents",
+      "'007,1,9,0,0,50,0,41",
+      "B,2,80,1,80,100,15,5",
+      "C,0,0,1,5,,,",
+    ]
+
+    expect ann().get("/batches/nothing/summary").status() == 404
   })
 }
 

@@ -4,7 +4,7 @@ import server/attachments
 import server/saved_state { Tx }
 import server/store
 import ./batch { Header }
-import ./ledger { Accounts }
+import ./ledger { AccountSummary, Accounts }
 import ./screening { Totals }
 
 // The record of a batch that has been screened.
@@ -28,6 +28,8 @@ ScreenedIndexes is store.Indexes<Text, Screened> {
 pub type State {
   pub accounts: Accounts = store.Table(),
   pub batches: store.Table<Text, Screened, store.InMemory, ScreenedIndexes> = store.Table(),
+  // By the batch's id. They can be long, so they're kept apart from the batches' records.
+  pub summaries: store.Table<Text, List<AccountSummary>> = store.Table(),
 }
 
 pub State is store.Tables
@@ -39,12 +41,13 @@ pub State is saved_state.Stored {
 
   // This runs after every change. If a rule is broken, nothing is saved.
   fn rules(before: State, after: State, edit tx: Tx) {
-    State { accounts, batches } = after
+    State { accounts, batches, summaries } = after
 
     accounts_stay = accounts.all_changes(before.accounts, (_, _, account) => account is not none)
     tx.guard_rule("an account is never removed", accounts_stay)
 
     batches_stay = batches.all_old_rows(before.batches, _ => false)
+      and summaries.all_old_rows(before.summaries, _ => false)
     tx.guard_rule("a screened batch never changes", batches_stay)
   }
 }

@@ -33,3 +33,11 @@ test "a screened batch never changes" {
   expect not is_allowed(before, state => state.batches.put("1", altered))
   expect not is_allowed(before, state => state.batches.remove("1"))
 }
+
+test "a batch's summary never changes" {
+  var before = State {}
+  expect is_allowed(before, state => state.summaries.put("1", []))
+  before.summaries.put("1", [AccountSummary { account: "A", standing: none, totals: Totals {} }])
+  expect not is_allowed(before, state => state.summaries.put("1", []))
+  expect not is_allowed(before, state => state.summaries.remove("1"))
+}

@@ -59,7 +59,7 @@ fn save(
 
   outcomes = ledger.decide(state.accounts, batch.items, tx.now)
   if return_file.write(header, outcomes) != draft { return none }
-  _ = ledger.debit_accepted(edit state.accounts, outcomes, tx.now)
+  summaries = ledger.debit_accepted(edit state.accounts, outcomes, tx.now)
 
   id = tx.new_id()
   screened = Screened {
@@ -72,6 +72,7 @@ fn save(
   }
 
   state.batches.insert(id, screened)
+  state.summaries.insert(id, summaries)
   Receipt { id, screened, is_repeat: false }
 }
 
