@@ -15,6 +15,7 @@ const upload_limits = http.Options { max_body: 6_000_000, cpu: 5s }
 
 pub fn add_routes(edit router: http.Router<Text>) {
   router.with(upload_limits, group => group.write("POST /batches", add))
+  router.read("GET /batches", list)
   router.read("GET /batches/:id", show)
   router.stream("GET /batches/:id/original", download_original)
   router.stream("GET /batches/:id/return", download_return_file)
@@ -46,6 +47,20 @@ fn view(id: Str, screened: Screened) -> BatchView {
 fn add(operator: SignedIn<Text>, request: Request, file: http.Body) -> Response {
   receipt = upload.receive(operator, request, file.bytes)
   http.json_of(if receipt.is_repeat { 200 } else { 201 }, view(receipt.id, receipt.screened))
+}
+
+type PageSize = Int where 1 <= it <= 200
+data Wanted is http.Query { from: Text = "", limit: PageSize = 50 }
+
+data BatchPage { batches: List<BatchView>, next: Text? }
+BatchPage is Json { writes_null = true }
+
+fn list(_: SignedIn<Text>, request: Request, wanted: Wanted) -> BatchPage {
+  database.read(request, state => {
+    newest_first = state.batches.all().reversed()
+    page = newest_first.page(wanted.from, wanted.limit, (id, screened) => some(view(id, screened)))
+    BatchPage { batches: page.items, next: page.next }
+  })
 }
 
 fn find(request: Request, id: Str) -> Screened {

@@ -67,6 +67,7 @@ test "only an operator can see or change anything" {
     for stranger in [anonymous(), anonymous().with_header("authorization", "Bearer a-guess")] {
       for path in [
         "/accounts/A",
+        "/batches",
         "/batches/{id}",
         "/batches/{id}/original",
         "/batches/{id}/return",
@@ -123,6 +124,17 @@ test "the summary has each account's totals, as they were when the batch was scr
     ]
 
     expect ann().get("/batches/nothing/summary").status() == 404
+  })
+}
+
+test "batches are listed in pages, newest first" {
+  with_server(() => {
+    for number in [5, 9, 7] { _ = post_batch(number, []) }
+    first = ann().get("/batches?limit=2")
+    expect first.int_at("batches.0.number") == 7 and first.int_at("batches.1.number") == 9
+    second = ann().get("/batches?limit=2&from={first.text_at("next")}")
+    expect second.int_at("batches.size") == 1 and second.int_at("batches.0.number") == 5
+    expect second.json_at("next") == "null"
   })
 }
 
