@@ -1,0 +1,78 @@
+// Runs the largest batch that the layout allows through the built server, with another account in
+// every item, and then checks that it's really on the disk.
+import exec
+import json { Json }
+import settings
+import tasks
+import web
+
+const item_count = 99_999
+const largest_amount = 999_999_999_999
+const token = "a-token-for-the-script"
+
+data Totals is Json { accepted_count: Int, rejected_count: Int }
+data Screened is Json { id: Text, totals: Totals }
+
+// Starts the server, and waits until it says that it's ready.
+fn start() -> exec.Child {
+  program = settings.program("PROGRAM") else panic("PROGRAM isn't set")
+  options = exec.Start {
+    output: :pipe,
+    error: :file("server.log", :append),
+    env: [exec.Variable { name: "OPERATOR_TOKENS", value: "ann:{token}" }],
+    overrides: exec.any_environment(),
+  }
+
+  :started(server) = exec.start(program, options) else panic("the server didn't start")
+  if Exec.stream(server, :output)?.next() is none { panic("the server didn't start") }
+  server
+}
+
+fn largest_file(number: Int) -> Text {
+  var file = "HACME      {number.zero_pad(8)}\r\n"
+  for index in 0..item_count {
+    file.add("D{index.zero_pad(16)}{index.zero_pad(20)}{largest_amount}\r\n")
+  }
+
+  file + "T{item_count}{(item_count * largest_amount).zero_pad(18)}\r\n"
+}
+
+fn upload(api: web.Client, file: Str) -> Screened {
+  api.post("/batches", :bytes("text/plain", file)).parse_json<Screened>()
+}
+
+fn check(holds: Bool, what: Literal) {
+  if not holds { panic("it's not true that {what}") }
+}
+
+fn main() {
+  url = settings.url("URL") else panic("URL isn't set")
+  auth = web.bearer_from_secret(copy token, url)
+  api = web.Client { site: web.site(url), auth, timeout: 60s }
+  var server = start()
+
+  // Each account has room for one item, and not for two.
+  limit = json.object().put("limit_cents", 2 * largest_amount - 1).finish()
+  _ = tasks.map_index(item_count, max_tasks: 64, index => {
+    put = web.Request { method: "PUT", body: :json(limit) }
+    api.request("/accounts/{index.zero_pad(20)}", put).status
+  })
+
+  first = upload(api, largest_file(1))
+  check(first.totals.accepted_count == item_count, "the first batch is accepted")
+
+  _ = exec.stop(server, :kill, 0s)
+  server = start()
+
+  second = upload(api, largest_file(2))
+  check(second.totals.rejected_count == item_count, "the second batch is rejected")
+
+  original = api.get("/batches/{first.id}/original")
+  check(original.text() == largest_file(1), "the first file is kept")
+  returns = api.get("/batches/{second.id}/return")
+  check(returns.text().lines().size == item_count + 2, "every item is returned")
+  summary = api.get("/batches/{first.id}/summary")
+  check(summary.text().lines().size == item_count + 1, "every account is in the summary")
+
+  check(exec.stop(server, :term, 10s) is :exited(0), "the server stops cleanly")
+}
