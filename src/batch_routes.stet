@@ -10,8 +10,9 @@ import ./state { database, Screened }
 import ./summary
 import ./upload
 
-// The largest file that the layout allows is 5.1 MB.
-const upload_limits = http.Options { max_body: 6_000_000, cpu: 5s }
+// The largest file that the layout allows is 5.1 MB. Most of an upload's memory goes to its
+// accounts' debits of the last seven days.
+const upload_limits = http.Options { max_body: 6_000_000, cpu: 5s, memory: 1 << 30 }
 
 pub fn add_routes(edit router: http.Router<Text>) {
   router.with(upload_limits, group => group.write("POST /batches", add))

@@ -13,10 +13,14 @@ import ./account_routes
 import ./batch_routes
 import ./state { database }
 
-// The desk keeps every batch, and owns all of the files, so a quota would only stop its work.
-const file_limits = attachments.Options {
-  max_bytes_per_owner: system.no_limit,
-  max_files_per_owner: 10_000_000,
+const store_options = saved_state.Options {
+  // The desk keeps every batch, and owns all of the files, so a quota would only stop its work.
+  files: attachments.Options {
+    max_bytes_per_owner: system.no_limit,
+    max_files_per_owner: 10_000_000,
+  },
+  // A batch is one change, which rewrites each of its accounts.
+  max_change_bytes: 256 << 20,
 }
 
 fn add_routes(edit router: http.Router<Text>) {
@@ -34,7 +38,7 @@ fn main() {
 
   // Check the settings first, since opening the data may upgrade it, and that can't be undone.
   http_config.validate(host)
-  with saved_state.Store = database.open(saved_state.Options { files: file_limits }) {
+  with saved_state.Store = database.open(store_options) {
     cores.each(config.core_count(port), _ => {
       http.serve(
         host,
