@@ -2,7 +2,7 @@
 import server/store
 import ./account { Account, Cents }
 import ./batch { Item }
-import ./screening { Outcome, Totals }
+import ./screening { Outcome, Totals, accepted_cents, is_right }
 
 pub type Accounts = store.Table<Text, Account>
 
@@ -12,13 +12,32 @@ pub data Standing { limit: Cents, used: Cents }
 // What a batch did to one account. One that has no limit has no standing.
 pub data AccountSummary { account: Text, standing: Standing?, totals: Totals }
 
+// What's left of an account's limit, or none if it has no limit.
+pub fn available_in(accounts: Accounts, id: Str, now: Moment) -> Cents? {
+  (try accounts.get(id)).at(now).available()
+}
+
 // Returns what would become of each item, without debiting anything.
 pub fn decide(accounts: Accounts, items: [Item], now: Moment) -> List<Outcome> {
+  claim result.size == items.size
+  claim every i, outcome in result {
+    outcome.item == items[i]
+      and is_right(outcome, result[..i], available_in(accounts, outcome.item.account, now))
+  }
+
+  claim every id: Text {
+    accepted_cents(result, id) <= (available_in(accounts, id, now) else 0)
+  }
+
   var available = Map<Text, Cents>()
-  for item in items {
+  for done, item in items {
+    invariant every id, cents in available { available_in(accounts, id, now) == cents }
+    invariant every i in 0..done {
+      available.get(items[i].account) == available_in(accounts, items[i].account, now)
+    }
+
     if available.has(item.account) { continue }
-    account = accounts.get(item.account) else continue
-    available[item.account] = account.at(now).available()
+    available[item.account] = available_in(accounts, item.account, now) else continue
   }
 
   screening.screen(items, available)
@@ -30,8 +49,31 @@ pub fn debit_accepted(
   outcomes: [Outcome],
   now: Moment,
 ) -> List<AccountSummary> {
+  proved require every id: Text {
+    accepted_cents(outcomes, id) <= (available_in(accounts, id, now) else 0)
+  }
+
+  // Each account loses exactly what was accepted for it.
+  claim every id: Text {
+    is_debited((old accounts).row(id), accounts.row(id), accepted_cents(outcomes, id), now)
+  }
+
+  by_account = screening.totals_by_account(outcomes)
   var summaries = List<AccountSummary>()
-  for id, totals in screening.totals_by_account(outcomes) {
+  for id, totals in by_account {
+    invariant every other: Text {
+      if _rest.has(other) {
+        identical(accounts.row(other), (old accounts).row(other))
+      } else {
+        is_debited(
+          (old accounts).row(other),
+          accounts.row(other),
+          accepted_cents(outcomes, other),
+          now,
+        )
+      }
+    }
+
     standing = debit(edit accounts, id, totals.accepted_cents, now)
     summaries.push(AccountSummary { account: id, standing, totals })
   }
@@ -39,8 +81,25 @@ pub fn debit_accepted(
   summaries
 }
 
+pub spec fn is_debited(before: Account?, after: Account?, amount: Int, now: Moment) -> Bool {
+  if identical(before, after) and amount == 0 { return true }
+  before is some(was)
+    and after is some(account)
+    and account.limit == was.limit
+    and account.as_of == max(was.as_of, now)
+    and account.used() == was.at(now).used() + amount
+    and every time: Moment {
+      time == account.as_of or account.debits.get(time) == was.at(now).debits.get(time)
+    }
+}
+
 // Returns how the account stood before.
 fn debit(edit accounts: Accounts, id: Str, amount: Cents, now: Moment) -> Standing? {
+  claim accounts.differs_only_at(old accounts, id)
+  claim if (old accounts).has(id) or amount == 0 {
+    is_debited((old accounts).row(id), accounts.row(id), amount, now)
+  }
+
   var account = (try accounts.get(id)).at(now)
   standing = Standing { limit: account.limit, used: account.used() }
   account.debit(amount)
