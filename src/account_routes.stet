@@ -7,6 +7,8 @@ import ./account { Account, AccountId, Cents, LimitTooLow }
 import ./state { database }
 
 pub fn add_routes(edit router: http.Router<Text>) {
+  claim before http.Router.adds(_, route, _) { route.entry is :credential }
+
   router.read("GET /accounts/:id", show)
   router.write("PUT /accounts/:id", set_limit)
 }

@@ -15,6 +15,8 @@ import ./upload
 const upload_limits = http.Options { max_body: 6_000_000, cpu: 5s, memory: 1 << 30 }
 
 pub fn add_routes(edit router: http.Router<Text>) {
+  claim before http.Router.adds(_, route, _) { route.entry is :credential }
+
   router.with(upload_limits, group => group.write("POST /batches", add))
   router.read("GET /batches", list)
   router.read("GET /batches/:id", show)

@@ -14,6 +14,11 @@ pub data AccountSummary { account: Text, standing: Standing?, totals: Totals }
 
 // What's left of an account's limit, or none if it has no limit.
 pub fn available_in(accounts: Accounts, id: Str, now: Moment) -> Cents? {
+  claim (result is none) == (accounts.row(id) is none)
+  claim if accounts.row(id) is some(account) {
+    result is some(left) and left == account.limit - account.at(now).debits.values().sum()
+  }
+
   (try accounts.get(id)).at(now).available()
 }
 

@@ -47,6 +47,18 @@ fn save(
   original: attachments.File,
   stored_draft: attachments.File,
 ) -> Receipt? {
+  // Nothing is applied unless the batch is new.
+  claim (succeeds and result is some(receipt) and not receipt.is_repeat)
+    or identical(state, old state)
+
+  // It isn't new if its client has used its number.
+  claim if succeeds and result is some(receipt) and not receipt.is_repeat {
+    (old state).batches
+        .rows_with(it => it.client_and_number, (batch.header.client, batch.header.number))
+        .size()
+      == 0
+  }
+
   header = batch.header
   earlier = state.batches.find(it => it.client_and_number, (header.client, header.number))
   if earlier is some((id, screened)) {
