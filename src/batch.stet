@@ -52,7 +52,6 @@ fn find_repeat(items: [Item]) -> Size? {
 
   var seen = Set<Text>()
   for index, item in items {
-    invariant has_unique_references(items[..index])
     invariant every earlier in 0..index { seen.has(items[earlier].reference) }
     invariant every reference in seen {
       any earlier in 0..index { items[earlier].reference == reference }

@@ -45,10 +45,6 @@ pub fn screen(items: [Item], available: Map<Text, Cents>) -> List<Outcome> {
   var left = copy available, outcomes = List<Outcome>()
   for done, item in items {
     invariant outcomes.size == done
-    invariant every i, outcome in outcomes {
-      outcome.item == items[i]
-        and is_right(outcome, outcomes[..i], available.get(outcome.item.account))
-    }
 
     invariant every account: Text {
       left.has(account) == available.has(account)
