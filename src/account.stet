@@ -50,7 +50,7 @@ pub fn Account.at(self, now: Moment) -> Account {
 }
 
 pub fn Account.debit(edit self, amount: Cents) {
-  require amount <= @available()
+  proved require amount <= @available()
   claim @limit == old @limit and @as_of == old @as_of
   claim @used() == old @used() + amount
 

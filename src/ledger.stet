@@ -86,6 +86,8 @@ pub fn debit_accepted(
   summaries
 }
 
+// Whether `after` is `before` with `amount` more debited at its time, and nothing else changed but
+// for the debits that have stopped counting.
 pub spec fn is_debited(before: Account?, after: Account?, amount: Int, now: Moment) -> Bool {
   if identical(before, after) and amount == 0 { return true }
   before is some(was)
@@ -100,10 +102,9 @@ pub spec fn is_debited(before: Account?, after: Account?, amount: Int, now: Mome
 
 // Returns how the account stood before.
 fn debit(edit accounts: Accounts, id: Str, amount: Cents, now: Moment) -> Standing? {
+  proved require amount <= (available_in(accounts, id, now) else 0)
   claim accounts.differs_only_at(old accounts, id)
-  claim if (old accounts).has(id) or amount == 0 {
-    is_debited((old accounts).row(id), accounts.row(id), amount, now)
-  }
+  claim is_debited((old accounts).row(id), accounts.row(id), amount, now)
 
   var account = (try accounts.get(id)).at(now)
   standing = Standing { limit: account.limit, used: account.used() }
