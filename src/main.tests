@@ -4,7 +4,7 @@ import json
 import tasks
 import server/scenarios {
   Reply, TestClient, anonymous, as_user, count_files_containing, move_clock, power_loss,
-  set_disk_fault, start,
+  set_disk_fault, start, wait,
 }
 
 with scenarios
@@ -210,10 +210,17 @@ test "a file that's sent twice at once is applied once" {
 }
 
 test "a limit that's lowered during an upload is either refused or obeyed" {
+  delay = each(0ms, 2ms, 100ms)  // so that each of the two gets to be first
   with_server(() => {
     _ = set_limit("A", 100)
     (batch, lowered) = simulate(only: [], () => {
-      tasks.all(() => post_batch(1, [("A", 60)]), () => set_limit("A", 50))
+      tasks.all(
+        () => post_batch(1, [("A", 60)]),
+        () => {
+          wait(delay)
+          set_limit("A", 50)
+        },
+      )
     })
 
     if lowered.status() == 200 {
