@@ -152,6 +152,17 @@ test "earlier batches count for seven days" {
   })
 }
 
+test "setting a limit again, or raising it, keeps the week's debits" {
+  with_server(() => {
+    _ = set_limit("A", 100)
+    _ = post_batch(1, [("A", 100)])
+    expect set_limit("A", 100).int_at("used_cents") == 100
+    expect returned(post_batch(2, [("A", 1)])) == ["I0 AM14"]
+    expect set_limit("A", 110).int_at("used_cents") == 100
+    expect returned(post_batch(3, [("A", 11), ("A", 10)])) == ["I0 AM14"]
+  })
+}
+
 test "a bad file is refused whole, and can be sent again once it's mended" {
   with_server(() => {
     _ = set_limit("A", 100)

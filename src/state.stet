@@ -3,6 +3,7 @@
 import server/attachments
 import server/saved_state { Tx }
 import server/store
+import ./account { Account }
 import ./batch { Header }
 import ./ledger { AccountSummary, Accounts }
 import ./screening { Totals }
@@ -44,10 +45,28 @@ pub State is saved_state.Stored {
     State { accounts, batches, summaries } = after
 
     accounts_stay = accounts.all_changes(before.accounts, (_, _, account) => account is not none)
-    tx.guard_rule("an account is never removed", accounts_stay)
+    kept_accounts_stay = tx.keeps_rule("an account is never removed", accounts_stay)
+    proved require kept_accounts_stay
+
+    debits_stay = accounts.all_changes(before.accounts, (_, old_account, new_account) => {
+      was = old_account else return true
+      new_account is some(account) and keeps_debits(was, account, tx.now)
+    })
+
+    kept_debits_stay = tx.keeps_rule("a debit stays on record for seven days", debits_stay)
+    proved require kept_debits_stay
 
     batches_stay = batches.all_old_rows(before.batches, _ => false)
       and summaries.all_old_rows(before.summaries, _ => false)
-    tx.guard_rule("a screened batch never changes", batches_stay)
+    kept_batches_stay = tx.keeps_rule("a screened batch never changes", batches_stay)
+    proved require kept_batches_stay
+  }
+}
+
+// An account's time can't go back, or past the clock, and it ends only the debits that are 168
+// hours old.
+fn keeps_debits(was: Account, account: Account, now: Moment) -> Bool {
+  was.as_of <= account.as_of <= max(was.as_of, now) and every time, cents in was.debits {
+    account.as_of - time >= 168h or (account.debits.get(time) else 0) >= cents
   }
 }

@@ -1,9 +1,11 @@
 // Each test breaks a rule in `State.rules` on purpose. The routes never do, so nothing else would
 // notice if a rule were weakened or removed.
-import ./account { Account }
+
+// Ann makes each change, at this time.
+const now = Moment.from_seconds(1_800_000_000)
 
 fn is_allowed(before: State, make_edit: fn(edit State)) -> Bool {
-  var after = copy before, tx = saved_state.fake_tx("ann", Moment.epoch())
+  var after = copy before, tx = saved_state.fake_tx("ann", now)
   make_edit(edit after)
   saved_state.run_rules(before, after, edit tx)
   tx.broken_rule is none
@@ -14,6 +16,34 @@ test "an account is never removed" {
   before.accounts.put("A", Account(100, Moment.epoch()))
   expect is_allowed(before, state => state.accounts.put("B", Account(100, Moment.epoch())))
   expect not is_allowed(before, state => state.accounts.remove("A"))
+}
+
+type Small = Int where 0 <= it <= 100
+
+fn debited(cents: Small, time: Moment) -> Account {
+  var account = Account(100, time)
+  account.debit(cents)
+  account
+}
+
+fn may_replace(was: Account, account: Account) -> Bool {
+  var before = State {}
+  before.accounts.put("A", was)
+  is_allowed(before, state => state.accounts.put("A", account))
+}
+
+test "a debit stays on record for seven days" {
+  recent = now - 168h + 1ms
+  expect may_replace(debited(60, recent), debited(60, recent).at(now))
+  expect not may_replace(debited(60, recent), Account(100, now))
+  expect not may_replace(debited(60, recent), debited(59, recent))
+  expect may_replace(debited(60, now - 168h), Account(100, now))
+}
+
+test "an account's time can't go back, or past the clock" {
+  expect not may_replace(debited(60, now), debited(60, now).at(now + 168h))
+  expect not may_replace(Account(100, now), Account(100, now - 1ms))
+  expect may_replace(Account(100, now + 1h), Account(200, now + 1h))
 }
 
 test "a screened batch never changes" {
