@@ -55,6 +55,7 @@ pub fn Account.debit(edit self, amount: Cents) {
   claim @used() == old @used() + amount
 
   // The debit is recorded at the account's time, and the earlier ones stay as they were.
+  claim (@debits.get(@as_of) else 0) == ((old @debits).get(@as_of) else 0) + amount
   claim every time: Moment {
     time == @as_of or @debits.get(time) == (old @debits).get(time)
   }

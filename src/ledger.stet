@@ -12,6 +12,10 @@ pub data Standing { limit: Cents, used: Cents }
 // What a batch did to one account. One that has no limit has no standing.
 pub data AccountSummary { account: Text, standing: Standing?, totals: Totals }
 
+pub spec fn accepted_in_summary(rows: [AccountSummary], id: Str) -> Int {
+  rows.sum(row => if row.account == id { row.totals.accepted_cents } else { 0 })
+}
+
 // What's left of an account's limit, or none if it has no limit.
 pub fn available_in(accounts: Accounts, id: Str, now: Moment) -> Cents? {
   claim (result is none) == (accounts.row(id) is none)
@@ -63,6 +67,10 @@ pub fn debit_accepted(
     is_debited((old accounts).row(id), accounts.row(id), accepted_cents(outcomes, id), now)
   }
 
+  claim every id: Text {
+    accepted_in_summary(result, id) == accepted_cents(outcomes, id)
+  }
+
   by_account = screening.totals_by_account(outcomes)
   var summaries = List<AccountSummary>()
   for id, totals in by_account {
@@ -77,6 +85,11 @@ pub fn debit_accepted(
           now,
         )
       }
+    }
+
+    invariant every other: Text {
+      accepted_in_summary(summaries, other)
+        == if _rest.has(other) { 0 } else { accepted_cents(outcomes, other) }
     }
 
     standing = debit(edit accounts, id, totals.accepted_cents, now)
@@ -95,6 +108,8 @@ pub spec fn is_debited(before: Account?, after: Account?, amount: Int, now: Mome
     and account.limit == was.limit
     and account.as_of == max(was.as_of, now)
     and account.used() == was.at(now).used() + amount
+    and (account.debits.get(account.as_of) else 0)
+      == (was.debits.get(account.as_of) else 0) + amount
     and every time: Moment {
       time == account.as_of or account.debits.get(time) == was.at(now).debits.get(time)
     }

@@ -5,8 +5,9 @@ import server/saved_state { Tx }
 import server/store
 import ./account { Account }
 import ./batch { Header }
-import ./ledger { AccountSummary, Accounts }
+import ./ledger { AccountSummary, Accounts, accepted_in_summary }
 import ./screening { Totals }
+import ./window
 
 // The record of a batch that has been screened.
 pub data Screened {
@@ -56,6 +57,11 @@ pub State is saved_state.Stored {
     kept_debits_stay = tx.keeps_rule("a debit stays on record for seven days", debits_stay)
     proved require kept_debits_stay
 
+    // This one is only proved, since it speaks of every account.
+    if not tx.skips_proof {
+      proved require every id: Text { debits_match_summaries(before, after, id, tx.now) }
+    }
+
     batches_stay = batches.all_old_rows(before.batches, _ => false)
       and summaries.all_old_rows(before.summaries, _ => false)
     kept_batches_stay = tx.keeps_rule("a screened batch never changes", batches_stay)
@@ -69,4 +75,13 @@ fn keeps_debits(was: Account, account: Account, now: Moment) -> Bool {
   was.as_of <= account.as_of <= max(was.as_of, now) and every time, cents in was.debits {
     account.as_of - time >= 168h or (account.debits.get(time) else 0) >= cents
   }
+}
+
+// An account is debited by just what the change's new summaries say was accepted for it. One that
+// doesn't exist yet counts as having a limit of 0.
+spec fn debits_match_summaries(before: State, after: State, id: Str, now: Moment) -> Bool {
+  accepted = after.summaries.sum_change(before.summaries, rows => accepted_in_summary(rows, id))
+  cents = accepted else return false
+  account = after.accounts.row(id) else return cents == 0
+  window.is_step(before.accounts.row(id) else Account(0, now), account, cents, now)
 }
