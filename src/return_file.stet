@@ -1,5 +1,7 @@
 // The return file, which tells a client which of its items were rejected, and why.
-import ./batch { Header, Item }
+import ./batch { Batch, Header, Item }
+import ./account { is_code }
+import ./layout { field_has_one_code, is_padded }
 import ./screening { Outcome, Reason }
 
 pub data Returned { item: Item, reason: Reason }
@@ -9,6 +11,11 @@ pub fn returned_items(outcomes: [Outcome]) -> List<Returned> {
   claim result.map(it => Outcome { item: it.item, rejection: it.reason })
     == outcomes.filter(outcome => outcome.rejection is not none)
 
+  claim result.flat_map(it => item_line(it.item, it.reason)) == item_lines(outcomes)
+  claim result.size == outcomes.count(it => it.rejection is not none)
+  claim result.sum(it => it.item.amount)
+    == outcomes.sum(it => if it.rejection is none { 0 } else { it.item.amount })
+
   var returned = List<Returned>()
   for outcome in outcomes {
     if outcome.rejection is some(reason) { returned.push(Returned { item: outcome.item, reason }) }
@@ -17,15 +24,93 @@ pub fn returned_items(outcomes: [Outcome]) -> List<Returned> {
   returned
 }
 
+spec fn header_line(header: Header) -> [u8] {
+  "R" + header.client.bytes.pad_end(10, ' ') + zero_padded(header.number, 8) + "\n"
+}
+
+spec fn item_line(item: Item, reason: Reason) -> [u8] {
+  "X"
+    + item.reference.bytes.pad_end(16, ' ')
+    + item.account.bytes.pad_end(20, ' ')
+    + zero_padded(item.amount, 12)
+    + (match reason {
+      :over_limit => "AM14"
+      :unknown_account => "AC01"
+    })
+    + "\n"
+}
+
+spec fn item_lines(outcomes: [Outcome]) -> [u8] {
+  outcomes.flat_map(it => if it.rejection is some(reason) {
+    item_line(it.item, reason)
+  } else {
+    []
+  })
+}
+
+spec fn trailer_line(outcomes: [Outcome]) -> [u8] {
+  count = outcomes.count(it => it.rejection is not none)
+  total = outcomes.sum(it => if it.rejection is none { 0 } else { it.item.amount })
+  "T" + zero_padded(count, 5) + zero_padded(total, 18) + "\n"
+}
+
+// Every byte of a return file: a line for each rejected item, in file order, and for no other.
+pub spec fn contents(header: Header, outcomes: [Outcome]) -> [u8] {
+  header_line(header) + item_lines(outcomes) + trailer_line(outcomes)
+}
+
 // Its records start with other letters than a batch's, so it can't be uploaded as one by mistake.
 pub fn write(header: Header, outcomes: [Outcome]) -> Text {
+  claim result == contents(header, outcomes)
+
   returned = returned_items(outcomes)
   var file = "R{header.client.pad_end(10)}{header.number.zero_pad(8)}\n"
-  for Returned { item, reason } in returned {
+  for done, Returned { item, reason } in returned {
+    invariant file
+      == header_line(header) + returned[..done].flat_map(it => item_line(it.item, it.reason))
+
     file.add("X{item.reference.pad_end(16)}{item.account.pad_end(20)}")
     file.add("{item.amount.zero_pad(12)}{reason.code}\n")
   }
 
   file.add("T{returned.size.zero_pad(5)}{returned.sum(it => it.item.amount).zero_pad(18)}\n")
   file
+}
+
+// A client can read each item back from its columns.
+pub proof fn line_has_its_columns(item: Item, reason: Reason) {
+  spec line = item_line(item, reason)
+  claim line.size == 54
+  claim is_padded(line[1..17], item.reference) and is_padded(line[17..37], item.account)
+  claim line[37..49].parse_digits(10) == item.amount
+
+  code_is_padded(item.reference, 16)
+  code_is_padded(item.account, 20)
+  number_reads_back(item.amount, 12)
+  prove zero_padded(item.amount, 12).size == 12
+  prove line[1..17] == item.reference.bytes.pad_end(16, ' ')
+  prove line[17..37] == item.account.bytes.pad_end(20, ' ')
+  prove line[37..49] == zero_padded(item.amount, 12)
+}
+
+// No item is in a batch's return file twice: two of its lines never have the same reference.
+pub proof fn no_item_is_listed_twice(batch: Batch, earlier: Int, later: Int, a: Reason, b: Reason) {
+  require 0 <= earlier < later < batch.items.size
+  claim item_line(batch.items[earlier], a)[1..17] != item_line(batch.items[later], b)[1..17]
+
+  line_has_its_columns(batch.items[earlier], a)
+  line_has_its_columns(batch.items[later], b)
+  field_has_one_code(
+    item_line(batch.items[earlier], a)[1..17],
+    batch.items[earlier].reference,
+    batch.items[later].reference,
+  )
+}
+
+proof fn code_is_padded(code: Text, width: Int) {
+  require 0 <= width <= 20, is_code(code, width)
+  claim code.bytes.pad_end(width, ' ').size == width
+  claim is_padded(code.bytes.pad_end(width, ' '), code)
+
+  prove code.bytes.char_count() == code.size
 }

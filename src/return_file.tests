@@ -27,3 +27,12 @@ test "the return file has the rejected items in order, with their codes and its 
 test "with nothing rejected, it has just a header and a trailer" {
   expect write(header, []) == "RACME      00000042\nT00000000000000000000000\n"
 }
+
+test "a rejected item of zero cents has its line" {
+  item = Item { reference: "INV-1", account: "A-1", amount: 0 }
+  expect write(header, [Outcome { item, rejection: :unknown_account }]).lines() == [
+    "RACME      00000042",
+    "XINV-1           A-1                 000000000000AC01",
+    "T00001000000000000000000",
+  ]
+}
