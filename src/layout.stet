@@ -1,5 +1,5 @@
 // The desk's fixed-width layout, whose columns README.md lists.
-import ./account { AccountId }
+import ./account { AccountId, is_code }
 import ./batch { Amount, Batch, BatchNumber, ClientId, Header, Item, Reference, Trailer }
 
 // What a file should have had at a line.
@@ -31,8 +31,46 @@ pub proof fn field_has_one_code(field: [u8], a: [u8], b: [u8]) {
   prove if is_padded(field, a) and is_padded(field, b) and b.size < a.size { a[b.size] == ' ' }
 }
 
+spec fn is_header_line(line: [u8], header: Header) -> Bool {
+  line.size == 19
+    and line[0] == 'H'
+    and is_padded(line[1..11], header.client)
+    and line[11..19].parse_digits(10) == header.number
+}
+
+spec fn is_item_line(line: [u8], item: Item) -> Bool {
+  line.size == 49
+    and line[0] == 'D'
+    and is_padded(line[1..17], item.reference)
+    and is_padded(line[17..37], item.account)
+    and line[37..49].parse_digits(10) == item.amount
+}
+
+spec fn is_trailer_line(line: [u8], trailer: Trailer) -> Bool {
+  line.size == 24
+    and line[0] == 'T'
+    and line[1..6].parse_digits(10) == trailer.count
+    and line[6..24].parse_digits(10) == trailer.total
+}
+
+// Whether the lines are the batch's header, each of its items in order, and its trailer.
+pub spec fn spells(lines: [Str], batch: Batch) -> Bool {
+  lines.size == batch.items.size + 2
+    and is_header_line(lines[0], batch.header)
+    and is_trailer_line(lines[lines.size - 1], batch.trailer)
+    and every i, item in batch.items { is_item_line(lines[i + 1], item) }
+}
+
 // Fails with a Malformed, or with a `batch.Mismatch`.
 pub fn read_batch(file: [u8]) -> Batch {
+  // A Batch always agrees with its trailer, so a file whose columns don't is refused.
+  claim if succeeds { spells(file.utf8_lossy().lines(), result) }
+
+  // No other file is refused.
+  claim every batch: Batch {
+    if spells(file.utf8_lossy().lines(), batch) { succeeds and result == batch }
+  }
+
   text = file.utf8_lossy()
   lines = text.lines()
   header = read_header(lines.first() else "") catch expected {
@@ -43,6 +81,12 @@ pub fn read_batch(file: [u8]) -> Batch {
 
   var items = List<Item>()
   for index in 1..lines.size - 1 {
+    invariant items.size == index - 1
+    invariant every i, item in items { is_item_line(lines[i + 1], item) }
+    invariant every batch: Batch {
+      if spells(lines, batch) { items == batch.items[..index - 1] }
+    }
+
     item = read_item(lines[index]) catch expected { fail Malformed { line: index + 1, expected } }
     items.push(item)
   }
@@ -55,6 +99,11 @@ pub fn read_batch(file: [u8]) -> Batch {
 }
 
 fn read_header(line: Str) -> Header {
+  claim if succeeds { is_header_line(line, result) }
+  claim every header: Header {
+    if is_header_line(line, header) { succeeds and result == header }
+  }
+
   if not is_record(line, "H", 19) { fail Expected.header }
   client = ClientId.of(unpadded(line[1..11])) else fail Expected.client
   number = BatchNumber.of(digits(line[11..19], :batch_number)) else panic("8 digits fit")
@@ -62,6 +111,11 @@ fn read_header(line: Str) -> Header {
 }
 
 fn read_item(line: Str) -> Item {
+  claim if succeeds { is_item_line(line, result) }
+  claim every item: Item {
+    if is_item_line(line, item) { succeeds and result == item }
+  }
+
   if not is_record(line, "D", 49) { fail Expected.item }
   reference = Reference.of(unpadded(line[1..17])) else fail Expected.reference
   account = AccountId.of(unpadded(line[17..37])) else fail Expected.account
@@ -70,6 +124,11 @@ fn read_item(line: Str) -> Item {
 }
 
 fn read_trailer(line: Str) -> Trailer {
+  claim if succeeds { is_trailer_line(line, result) }
+  claim every trailer: Trailer {
+    if is_trailer_line(line, trailer) { succeeds and result == trailer }
+  }
+
   if not is_record(line, "T", 24) { fail Expected.trailer }
   Trailer { count: digits(line[1..6], :count), total: digits(line[6..24], :total) }
 }
@@ -80,6 +139,11 @@ fn is_record(line: Str, kind: Str, width: Int) -> Bool {
 
 // Only spaces are padding, so a tab stays in the field, and is refused there.
 fn unpadded(field: Str) -> Str {
+  claim is_padded(field, result)
+  claim every code: Text {
+    if is_code(code, 20) and is_padded(field, code) { result == code }
+  }
+
   last = field.bytes.find_last_where(byte => byte != ' ') else return ""
   field[..last + 1]
 }

@@ -26,6 +26,10 @@ test "lines end in LF or CR LF, and the last needn't end" {
   expect read_batch(file).items.size == 2
 }
 
+test "a byte order mark at the start is ignored" {
+  expect read_lines(["\u{feff}{header}", first, second, trailer]).items.size == 2
+}
+
 test "a batch may have no items" {
   expect read_lines([header, "T00000000000000000000000"]).items.is_empty()
 }
