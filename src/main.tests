@@ -253,6 +253,33 @@ test "a debit that ends while an upload is being stored no longer counts against
   })
 }
 
+// In these two, the draft that has gone stale is just as long as the right return file.
+test "a debit that ends during an upload changes which item is returned" {
+  with_server(() => {
+    _ = set_limit("A", 100)
+    _ = post_batch(1, [("A", 50)])
+    move_clock(168h - 1s)
+    set_disk_fault(:slow(2s))
+    batch = post_batch(2, [("A", 70), ("A", 40)])
+    expect returned(batch) == ["I1 AM14"] and used("A") == 70
+  })
+}
+
+test "an account that's opened during an upload changes why its item is returned" {
+  with_server(() => {
+    set_disk_fault(:slow(1s))
+    (batch, _) = tasks.all(
+      () => post_batch(1, [("A", 60)]),
+      () => {
+        wait(100ms)
+        set_limit("A", 50)
+      },
+    )
+
+    expect returned(batch) == ["I0 AM14"]
+  })
+}
+
 // This runs many times, each with a crash, a power loss, a full disk or a failed sync at another
 // step of the upload.
 test "whatever fails, a batch is saved whole or not at all, and a retry applies it once" {

@@ -3,7 +3,7 @@ import error
 import server/attachments
 import server/http { Request, SignedIn }
 import server/saved_state { Tx }
-import ./batch { Batch, Mismatch }
+import ./batch { Batch, Header, Mismatch }
 import ./layout { Malformed }
 import ./ledger
 import ./return_file
@@ -14,6 +14,21 @@ import ./state { database, Screened, State }
 pub data Receipt { id: Text, screened: Screened, is_repeat: Bool }
 
 pub fn receive(operator: SignedIn<Text>, request: Request, file: [u8]) -> Receipt {
+  // Nothing is stored or changed until the whole file has been read, and agrees with its trailer.
+  claim never uses saved_state.Store except [
+    saved_state.Database.read,
+    saved_state.Database.upload_folder,
+    attachments.create_many,
+  ]
+  claim before attachments.create_many(_, _, _, contents, _, _) {
+    layout.read_batch(file) returned _ and contents.size == 2 and contents[0] == file
+  }
+
+  // What's saved is the batch in that file.
+  claim before save(_, _, saved, _, _, _) {
+    any layout.read_batch(given) returned found { given == file and found == saved }
+  }
+
   batch = request.compute(() => Frozen.of(read_or_refuse(file)))
 
   // A file has to be on disk before the change that refers to it, so the return file is drafted
@@ -38,6 +53,10 @@ pub fn receive(operator: SignedIn<Text>, request: Request, file: [u8]) -> Receip
   }
 }
 
+spec fn is_number_used(state: State, header: Header) -> Bool {
+  state.batches.rows_with(it => it.client_and_number, (header.client, header.number)).size() > 0
+}
+
 // Returns none, and changes nothing, if `draft` isn't the right return file any longer.
 fn save(
   edit state: State,
@@ -53,10 +72,41 @@ fn save(
 
   // It isn't new if its client has used its number.
   claim if succeeds and result is some(receipt) and not receipt.is_repeat {
-    (old state).batches
-        .rows_with(it => it.client_and_number, (batch.header.client, batch.header.number))
-        .size()
-      == 0
+    not is_number_used(old state, batch.header)
+  }
+
+  // A new batch is screened against the accounts as they are in this change. Its return file, its
+  // debits and its record all come from those outcomes.
+  spec right = ledger.decide((old state).accounts, batch.items, (old tx).now)
+  claim if succeeds and result is some(receipt) and not receipt.is_repeat {
+    draft == return_file.contents(batch.header, right) and every id: Text {
+      ledger.is_debited(
+        (old state).accounts.row(id),
+        state.accounts.row(id),
+        screening.accepted_cents(right, id),
+        tx.now,
+      )
+    }
+  }
+
+  claim if succeeds and result is some(receipt) and not receipt.is_repeat {
+    receipt.screened.header == batch.header
+      and receipt.screened.totals == screening.totals(right)
+      and identical(receipt.screened.original, original)
+      and identical(receipt.screened.return_file, stored_draft)
+  }
+
+  // The receipt is what's stored, and a repeat's is for a file with the same hash.
+  claim if succeeds and result is some(receipt) {
+    identical(state.batches.row(receipt.id), some(receipt.screened))
+      and receipt.screened.header == batch.header
+      and receipt.screened.original.sha256 == original.sha256
+  }
+
+  // A new batch with the right draft is always saved.
+  claim if not is_number_used(old state, batch.header)
+      and draft == return_file.contents(batch.header, right) {
+    succeeds and result is some(receipt) and not receipt.is_repeat
   }
 
   header = batch.header
