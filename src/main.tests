@@ -280,6 +280,19 @@ test "an account that's opened during an upload changes why its item is returned
   })
 }
 
+test "an upload goes through when the clock has just been set back past a debit's end" {
+  with_server(() => {
+    _ = set_limit("A", 100)
+    _ = post_batch(1, [("A", 100)])
+    move_clock(168h + 1s)
+    _ = set_limit("B", 100)
+    move_clock(-50s)
+    batch = post_batch(2, [("A", 70)])
+    expect batch.status() == 201
+    expect returned(batch).is_empty()
+  })
+}
+
 // This runs many times, each with a crash, a power loss, a full disk or a failed sync at another
 // step of the upload.
 test "whatever fails, a batch is saved whole or not at all, and a retry applies it once" {

@@ -34,22 +34,26 @@ pub fn receive(operator: SignedIn<Text>, request: Request, file: [u8]) -> Receip
   // A file has to be on disk before the change that refers to it, so the return file is drafted
   // first. If another batch, a new limit or the passing of time makes the draft wrong meanwhile,
   // nothing is saved, and we draft again. The request's time limit ends this loop.
+  var now = Clock.now()
   loop {
-    now = Clock.now()
     draft = database.read(request, state => {
       return_file.write(batch.header, ledger.decide(state.accounts, batch.items, now))
     })
 
-    receipt = attachments.create_many(
+    (receipt, changed_at) = attachments.create_many(
       operator,
       "desk",
       database.upload_folder(),
       [file, draft.bytes],
       database,
-      (state, tx, files) => save(edit state, edit tx, batch, draft, files[0], files[1]),
+      (state, tx, files) => (save(edit state, edit tx, batch, draft, files[0], files[1]), tx.now),
     )
 
-    return receipt else continue
+    if receipt is some(saved) { return saved }
+
+    // The store's time stands still when the clock steps back a little. A draft by the clock could
+    // then be wrong again and again.
+    now = changed_at
   }
 }
 
