@@ -10,13 +10,18 @@ import server/scenarios {
 with scenarios
 
 const token = "a-token-for-the-tests"
+const bos_token = "another-token-for-the-tests"
 
 fn with_server(scenario: fn()) {
-  scenarios.run(main, settings: ["OPERATOR_TOKENS=ann:{token}"], scenario)
+  scenarios.run(main, settings: ["OPERATOR_TOKENS=ann:{token},bo:{bos_token}"], scenario)
 }
 
 fn ann() -> TestClient {
   as_user("ann").with_header("authorization", "Bearer {token}")
+}
+
+fn bo() -> TestClient {
+  as_user("bo").with_header("authorization", "Bearer {bos_token}")
 }
 
 fn set_limit(account: Str, cents: Int) -> Reply {
@@ -101,6 +106,20 @@ test "a batch is screened, and its record and files outlast a power failure" {
     expect returned(batch) == ["I1 AC01", "I2 AM14"]
     expect download(batch, "return").contains("ACME-00000007-return.txt")
     expect ann().get("/batches/nothing/return").status() == 404
+  })
+}
+
+test "a record says who first sent the batch, and when" {
+  with_server(() => {
+    file = batch_file(1, [])
+    move_clock(50h)
+    batch = bo().post("/batches", file, :text)
+    expect batch.text_at("operator") == "bo"
+    expect batch.text_at("screened_at").starts_with("2027-03-03T11:00:0")
+
+    move_clock(1h)
+    expect post_file(file).body == batch.body
+    expect post_batch(2, []).text_at("operator") == "ann"
   })
 }
 

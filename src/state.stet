@@ -66,6 +66,19 @@ pub State is saved_state.Stored {
       and summaries.all_old_rows(before.summaries, _ => false)
     kept_batches_stay = tx.keeps_rule("a screened batch never changes", batches_stay)
     proved require kept_batches_stay
+
+    is_attributed = batches.all_changes(before.batches, (_, _, new_batch) => {
+      screened = new_batch else return true
+      screened.operator == tx.user_id and screened.screened_at == tx.now
+    })
+
+    kept_is_attributed = tx.keeps_rule("a record has its own operator and time", is_attributed)
+    proved require kept_is_attributed
+
+    are_paired = batches.all_changes(before.batches, (id, _, _) => summaries.has(id))
+      and summaries.all_changes(before.summaries, (id, _, _) => batches.has(id))
+    kept_are_paired = tx.keeps_rule("a record and its summary are saved together", are_paired)
+    proved require kept_are_paired
   }
 }
 

@@ -46,28 +46,49 @@ test "an account's time can't go back, or past the clock" {
   expect may_replace(Account(100, now + 1h), Account(200, now + 1h))
 }
 
-test "a screened batch never changes" {
-  screened = Screened {
+fn record() -> Screened {
+  Screened {
     header: Header { client: "ACME", number: 1 },
     operator: "ann",
-    screened_at: Moment.epoch(),
+    screened_at: now,
     totals: Totals {},
     original: attachments.fake_file("original"),
     return_file: attachments.fake_file("returns"),
   }
+}
 
+fn State.add_batch(edit self, screened: Screened) {
+  @batches.put("1", screened)
+  @summaries.put("1", [AccountSummary { account: "A", standing: none, totals: Totals {} }])
+}
+
+test "a screened batch never changes" {
   var before = State {}
-  expect is_allowed(before, state => state.batches.put("1", screened))
-  before.batches.put("1", screened)
-  altered = Screened { ..screened, return_file: attachments.fake_file("other returns") }
+  expect is_allowed(before, state => state.add_batch(record()))
+  before.add_batch(record())
+  altered = Screened { ..record(), return_file: attachments.fake_file("other returns") }
   expect not is_allowed(before, state => state.batches.put("1", altered))
   expect not is_allowed(before, state => state.batches.remove("1"))
 }
 
 test "a batch's summary never changes" {
   var before = State {}
-  expect is_allowed(before, state => state.summaries.put("1", []))
-  before.summaries.put("1", [AccountSummary { account: "A", standing: none, totals: Totals {} }])
+  before.add_batch(record())
   expect not is_allowed(before, state => state.summaries.put("1", []))
   expect not is_allowed(before, state => state.summaries.remove("1"))
+}
+
+test "a record has its own operator and time" {
+  wrong = each(
+    Screened { ..record(), operator: "bo" },
+    Screened { ..record(), screened_at: now - 1ms },
+    Screened { ..record(), screened_at: now + 1ms },
+  )
+
+  expect not is_allowed(State {}, state => state.add_batch(wrong))
+}
+
+test "a record and its summary are saved together" {
+  expect not is_allowed(State {}, state => state.batches.put("1", record()))
+  expect not is_allowed(State {}, state => state.summaries.put("1", []))
 }
