@@ -10,6 +10,8 @@ An HTTP service that screens batches of debits against each account's rolling se
 
 `OPERATOR_TOKENS` lists the operators, as `name:token` pairs with commas between them. `HOST` (127.0.0.1), `PORT` (8080) and `DATA` (data) say where it listens and keeps its data.
 
+**Keep the machine's clock right.** The seven-day rule rests on it never running ahead, and NOTES.md says what goes wrong if it does.
+
 Give an account a limit of $100, and screen a batch of $70, $80 and $30:
 
     desk() { curl -s -H "Authorization: Bearer $TOKEN" "$@"; }

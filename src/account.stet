@@ -63,11 +63,22 @@ pub fn Account.debit(edit self, amount: Cents) {
   if amount > 0 { @debits[@as_of] = (@debits.get(@as_of) else 0) + amount }
 }
 
-pub fn Account.set_limit(edit self, limit: Cents) {
-  claim fails == (limit < old @used())
-  claim @limit == if succeeds { limit } else { old @limit }
-  claim @as_of == old @as_of and identical(@debits, old @debits)
+pub fn Account.set_limit(edit self, limit: Cents, now: Moment) {
+  claim fails == (limit < (old self).at(now).used())
+  claim if fails { identical(self, old self) } else { @limit == limit }
 
-  if limit < @used() { fail LimitTooLow { used: @used() } }
+  // The clock may be wrong, and a debit that's forgotten can't be brought back. So time only passes
+  // here if the limit is below what's on record.
+  claim if limit >= old @used() { @as_of == old @as_of and identical(@debits, old @debits) }
+  claim if succeeds and limit < old @used() {
+    @as_of == (old self).at(now).as_of and identical(@debits, (old self).at(now).debits)
+  }
+
+  if limit < @used() {
+    current = @at(now)
+    if limit < current.used() { fail LimitTooLow { used: current.used() } }
+    self = current
+  }
+
   @limit = limit
 }

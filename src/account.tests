@@ -27,7 +27,10 @@ test "a clock that's set back frees nothing, and doesn't make a new debit end ea
 
 test "a limit can be lowered to what's used, and no further" {
   var account = busy_account()
-  expect account.set_limit(89) fails LimitTooLow { used: 90 }
-  account.set_limit(90)
+  expect account.set_limit(89, monday + 168h - 1ms) fails LimitTooLow { used: 90 }
+  account.set_limit(90, monday + 168h - 1ms)
+  expect account.available() == 0
+  expect account.set_limit(29, monday + 168h) fails LimitTooLow { used: 30 }
+  account.set_limit(30, monday + 168h)
   expect account.available() == 0
 }

@@ -34,12 +34,12 @@ data NewLimit is Json { limit_cents: Cents }
 fn set_limit(operator: SignedIn<Text>, request: Request, id: Str, new: NewLimit) -> Response {
   error.check(AccountId.of(id) is not none, "an account is 1 to 20 capitals, digits and hyphens")
   database.write(request, operator, (state, tx) => {
-    var account = (state.accounts.get(id) else Account(new.limit_cents, tx.now)).at(tx.now)
-    account.set_limit(new.limit_cents) catch LimitTooLow { used } {
+    var account = state.accounts.get(id) else Account(new.limit_cents, tx.now)
+    account.set_limit(new.limit_cents, tx.now) catch LimitTooLow { used } {
       fail error.conflict("the last seven days have used {used} cents", code: "limit_too_low")
     }
 
     state.accounts.put(id, account)
-    http.json_of(200, view(id, account))
+    http.json_of(200, view(id, account.at(tx.now)))
   })
 }

@@ -182,6 +182,37 @@ test "setting a limit again, or raising it, keeps the week's debits" {
   })
 }
 
+test "a limit that's set while the clock is a year ahead frees nothing, and holds nothing up" {
+  limit = each(100, 120)
+  with_server(() => {
+    _ = set_limit("A", 110)
+    _ = post_batch(1, [("A", 90)])
+    move_clock(365 * 24h)
+    expect set_limit("A", limit).status() == 200
+    move_clock(-365 * 24h)
+    expect returned(post_batch(2, [("A", 100), ("A", 10)])) == ["I0 AM14"]
+    expect used("A") == 100
+    move_clock(168h)
+    expect used("A") == 0
+  })
+}
+
+// NOTES.md warns of this. The service can't tell such a jump from a year that has really passed.
+test "a batch that's screened while the clock is ahead ends debits early, and its own end late" {
+  with_server(() => {
+    _ = set_limit("A", 100)
+    _ = post_batch(1, [("A", 100)])
+    move_clock(365 * 24h)
+    expect returned(post_batch(2, [("A", 60)])).is_empty()
+    move_clock(-365 * 24h)
+    expect returned(post_batch(3, [("A", 41), ("A", 40)])) == ["I0 AM14"]
+    move_clock(371 * 24h)
+    expect used("A") == 100
+    move_clock(24h)
+    expect used("A") == 0
+  })
+}
+
 test "a bad file is refused whole, and can be sent again once it's mended" {
   with_server(() => {
     _ = set_limit("A", 100)
