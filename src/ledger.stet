@@ -2,7 +2,7 @@
 import server/store
 import ./account { Account, Cents }
 import ./batch { Item }
-import ./screening { Outcome, Totals, accepted_cents, is_right }
+import ./screening { Outcome, Totals, accepted_cents, adds_up, is_right }
 
 pub type Accounts = store.Table<Text, Account>
 
@@ -71,6 +71,8 @@ pub fn debit_accepted(
     accepted_in_summary(result, id) == accepted_cents(outcomes, id)
   }
 
+  claim every row in result { adds_up(row.totals, outcomes, row.account) }
+
   by_account = screening.totals_by_account(outcomes)
   var summaries = List<AccountSummary>()
   for id, totals in by_account {
@@ -91,6 +93,8 @@ pub fn debit_accepted(
       accepted_in_summary(summaries, other)
         == if _rest.has(other) { 0 } else { accepted_cents(outcomes, other) }
     }
+
+    invariant every row in summaries { adds_up(row.totals, outcomes, row.account) }
 
     standing = debit(edit accounts, id, totals.accepted_cents, now)
     summaries.push(AccountSummary { account: id, standing, totals })

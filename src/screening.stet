@@ -82,9 +82,30 @@ fn Totals.add(edit self, outcome: Outcome) {
   }
 }
 
+// Whether these are the totals of one account's items, or with no account, of all of them.
+pub spec fn adds_up(sums: Totals, outcomes: [Outcome], account: Text?) -> Bool {
+  accepted = outcomes.filter(it => is_for(it, account) and it.rejection is none)
+  rejected = outcomes.filter(it => is_for(it, account) and it.rejection is not none)
+  sums.accepted_count == accepted.size
+    and sums.accepted_cents == accepted.sum(it => it.item.amount)
+    and sums.rejected_count == rejected.size
+    and sums.rejected_cents == rejected.sum(it => it.item.amount)
+}
+
+spec fn is_for(outcome: Outcome, account: Text?) -> Bool {
+  account is none or account == outcome.item.account
+}
+
 pub fn totals(outcomes: [Outcome]) -> Totals {
+  claim adds_up(result, outcomes, none)
+
   var sum = Totals {}
-  for outcome in outcomes { sum.add(outcome) }
+  for done, outcome in outcomes {
+    invariant adds_up(sum, outcomes[..done], none)
+
+    sum.add(outcome)
+  }
+
   sum
 }
 
@@ -93,8 +114,16 @@ pub fn totals_by_account(outcomes: [Outcome]) -> Map<Text, Totals> {
     (result.get(account)?.accepted_cents else 0) == accepted_cents(outcomes, account)
   }
 
+  claim every account: Text {
+    adds_up(result.get(account) else Totals {}, outcomes, account)
+  }
+
   var sums = Map<Text, Totals>()
   for done, outcome in outcomes {
+    invariant every account: Text {
+      adds_up(sums.get(account) else Totals {}, outcomes[..done], account)
+    }
+
     invariant every account: Text {
       (sums.get(account)?.accepted_cents else 0) == accepted_cents(outcomes[..done], account)
     }

@@ -95,7 +95,9 @@ fn save(
 
   claim if succeeds and result is some(receipt) and not receipt.is_repeat {
     receipt.screened.header == batch.header
-      and receipt.screened.totals == screening.totals(right)
+      and screening.adds_up(receipt.screened.totals, right, none)
+      and state.summaries.row(receipt.id) is some(rows)
+      and rows.all(row => screening.adds_up(row.totals, right, row.account))
       and identical(receipt.screened.original, original)
       and identical(receipt.screened.return_file, stored_draft)
   }
