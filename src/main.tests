@@ -361,3 +361,73 @@ test "whatever fails, a batch is saved whole or not at all, and a retry applies 
     expect download(retry, "original").body == file and returned(retry) == ["I1 AM14"]
   })
 }
+
+// With few accounts and small numbers, items often meet, and limits are often reached.
+table Holder | id: Str {
+  first      | "A"
+  second     | "B"
+}
+
+type Small = Int where 0 <= it <= 9
+type Days = Int where 1 <= it <= 7
+type Debits = List<(Holder, Small)> where it.size <= 4
+type Action = limit(Holder, Small) | upload(Debits) | pass(Days) | power_cut
+type Actions = List<Action> where it.size <= 16
+
+// The model keeps every accepted debit for ever.
+data Accepted { holder: Holder, day: Int, cents: Int }
+type Model { day: Int = 0, limits: Map<Holder, Int> = Map(), history: List<Accepted> = [] }
+
+fn Model.used(self, holder: Holder) -> Int {
+  @history.filter(it => it.holder == holder and @day - it.day < 7).sum(it => it.cents)
+}
+
+// Returns the item's reason code, or none if it's accepted.
+fn Model.debit(edit self, holder: Holder, cents: Int) -> Text? {
+  limit = @limits.get(holder) else return "AC01"
+  if @used(holder) + cents > limit { return "AM14" }
+  @history.push(Accepted { holder, day: @day, cents })
+  none
+}
+
+test "limits, batches and power cuts over several weeks agree with a model" (actions: Actions) {
+  set_time_limit(120s)
+  with_server(() => {
+    var model = Model {}
+
+    // A starts with a limit, so that most runs have debits to remember.
+    start_up: List<Action> = [:limit(:first, 9)]
+    for number, action in start_up + actions {
+      match action {
+        :limit(holder, cents) => {
+          is_allowed = cents >= model.used(holder)
+          expect set_limit(holder.id, cents).status() == if is_allowed { 200 } else { 409 }
+          if is_allowed { model.limits[holder] = cents }
+        }
+        :upload(debits) => {
+          var expected = List<Text>()
+          for index, (holder, cents) in debits {
+            if model.debit(holder, cents) is some(code) { expected.push("I{index} {code}") }
+          }
+
+          batch = post_batch(number, debits.map(((holder, cents)) => (holder.id, Int(cents))))
+          expect returned(batch) == expected
+        }
+        :pass(days) => {
+          move_clock(24h * days)
+          model.day += days
+        }
+        :power_cut => {
+          power_loss()
+          start([])
+        }
+      }
+
+      for holder, limit in model.limits {
+        account = ann().get("/accounts/{holder.id}")
+        expect account.int_at("limit_cents") == limit
+        expect account.int_at("used_cents") == model.used(holder)
+      }
+    }
+  })
+}
