@@ -24,6 +24,11 @@ const store_options = saved_state.Options {
 }
 
 fn add_routes(edit router: http.Router<Text>) {
+  // This also covers a module of routes that's added later.
+  claim before http.Router.adds(_, route, _) {
+    route.entry is :credential or (route.text == "GET /healthz" and not route.writes)
+  }
+
   account_routes.add_routes(edit router)
   batch_routes.add_routes(edit router)
   router.health("/healthz", () => true)

@@ -3,9 +3,10 @@ import csv
 import json
 import tasks
 import server/scenarios {
-  Reply, TestClient, anonymous, as_user, count_files_containing, move_clock, power_loss,
+  Reply, TestClient, anonymous, as_user, checkpoint, count_files_containing, move_clock, power_loss,
   set_disk_fault, start, wait,
 }
+import server/two_worlds
 
 with scenarios
 
@@ -84,6 +85,33 @@ test "only an operator can see or change anything" {
       expect stranger.post("/batches", batch_file(2, []), :text).status() == 401
       expect stranger.put("/accounts/A", `{"limit_cents":5}`).status() == 401
     }
+  })
+}
+
+test "a stranger can't tell that a batch has been screened" {
+  two_worlds.run(with_server, worlds => {
+    _ = set_limit("A", 100)
+    guesser = as_user("eve").with_header("authorization", "Bearer a-guess")
+    _ = worlds.secretly(owner: ann(), outsiders: [anonymous(), guesser], () => post_batch(1, [
+      ("A", 60),
+      ("A", 60),
+    ]))
+  })
+}
+
+test "a token has to be exact, and is never logged or saved" {
+  with_server(() => {
+    since = checkpoint()
+    for guess in ["ann", "ann:{token}", token[..token.size - 1], "{token}s", token.upper_ascii()] {
+      guesser = anonymous().with_header("authorization", "Bearer {guess}")
+      expect guesser.get("/batches").status() == 401
+    }
+
+    _ = set_limit("A", 100)
+    _ = post_batch(1, [("A", 60)])
+    expect post_file("nonsense").status() == 422
+    expect since.places_reached("POST /batches") == [:log] and count_files_containing("ann") > 0
+    expect since.places_reached(token).is_empty() and count_files_containing(token) == 0
   })
 }
 
