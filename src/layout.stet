@@ -23,14 +23,6 @@ pub spec fn is_padded(field: [u8], code: [u8]) -> Bool {
   code.is_prefix_of(field) and every i in code.size..field.size { field[i] == ' ' }
 }
 
-pub proof fn field_has_one_code(field: [u8], a: [u8], b: [u8]) {
-  require every byte in a { byte != ' ' }, every byte in b { byte != ' ' }
-  claim if is_padded(field, a) and is_padded(field, b) { a == b }
-
-  prove if is_padded(field, a) and is_padded(field, b) and a.size < b.size { b[a.size] == ' ' }
-  prove if is_padded(field, a) and is_padded(field, b) and b.size < a.size { a[b.size] == ' ' }
-}
-
 spec fn is_header_line(line: [u8], header: Header) -> Bool {
   line.size == 19
     and line[0] == 'H'

@@ -1,7 +1,7 @@
 // The return file, which tells a client which of its items were rejected, and why.
 import ./batch { Batch, Header, Item }
 import ./account { is_code }
-import ./layout { field_has_one_code, is_padded }
+import ./layout { is_padded }
 import ./screening { Outcome, Reason }
 
 pub data Returned { item: Item, reason: Reason }
@@ -87,10 +87,6 @@ pub proof fn line_has_its_columns(item: Item, reason: Reason) {
   code_is_padded(item.reference, 16)
   code_is_padded(item.account, 20)
   number_reads_back(item.amount, 12)
-  prove zero_padded(item.amount, 12).size == 12
-  prove line[1..17] == item.reference.bytes.pad_end(16, ' ')
-  prove line[17..37] == item.account.bytes.pad_end(20, ' ')
-  prove line[37..49] == zero_padded(item.amount, 12)
 }
 
 // No item is in a batch's return file twice: two of its lines never have the same reference.
@@ -100,17 +96,10 @@ pub proof fn no_item_is_listed_twice(batch: Batch, earlier: Int, later: Int, a: 
 
   line_has_its_columns(batch.items[earlier], a)
   line_has_its_columns(batch.items[later], b)
-  field_has_one_code(
-    item_line(batch.items[earlier], a)[1..17],
-    batch.items[earlier].reference,
-    batch.items[later].reference,
-  )
 }
 
 proof fn code_is_padded(code: Text, width: Int) {
   require 0 <= width <= 20, is_code(code, width)
   claim code.bytes.pad_end(width, ' ').size == width
   claim is_padded(code.bytes.pad_end(width, ' '), code)
-
-  prove code.bytes.char_count() == code.size
 }

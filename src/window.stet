@@ -52,6 +52,8 @@ spec fn recorded_in_week(debits: Debits, end: Moment) -> Int {
   debits.entry_list().sum(debit => if end - debit.key < 168h { debit.value } else { 0 })
 }
 
+// The record still has all that was accepted in the week, and an account's record is within its
+// limit.
 proof fn week_is_on_record(first: Account, changes: [Change], end: Moment) {
   require is_history(first, changes, end)
   claim latest(first, changes).as_of <= end
@@ -71,6 +73,7 @@ proof fn step_is_on_record(was: Account, change: Change, end: Moment) {
     >= recorded_in_week(SpecMap.of(was.debits), end)
       + if end - change.now < 168h { change.cents } else { 0 }
 
+  // The new cents are at the account's time. With that left out, the record has lost nothing.
   time = change.account.as_of
   before = SpecMap.of(was.debits)
   after = SpecMap.of(change.account.debits)
@@ -92,6 +95,7 @@ proof fn more_is_on_record(less: Debits, more: Debits, end: Moment) {
   claim recorded_in_week(less, end) <= recorded_in_week(more, end)
   decreases less.size()
 
+  // Take one time out of both, and compare the rest.
   if less.entry_list().first() is some(debit) {
     removal_lowers_record(less, debit.key, end)
     removal_lowers_record(more, debit.key, end)
