@@ -13,7 +13,8 @@
 3. A batch whose trailer doesn't match its items is refused whole, and nothing in it is applied.
 4. The return file lists exactly the rejected items, in file order, each once.
 5. A batch is applied once, however often it's sent. Its debits, record and files are saved together or not at all, and its record and files never change.
-6. Only the desk's operators can see or change anything.
+6. A batch's record names the operator who first sent it, and the time at which it was screened.
+7. Only the desk's operators can see or change anything.
 
 ## Other rules
 - A rejected item uses none of the limit, so a smaller item after it can still be accepted.
@@ -21,4 +22,5 @@
 - A debit stops counting exactly 168 hours after it was accepted.
 - If the machine's clock is set back, an account's time stands still until the clock has caught up, so none of its debits stops counting early. An account's time is that of its last batch, or of when it was opened or its limit was lowered below the debits on its record. Any other new limit leaves its time and its debits alone, whatever the clock says.
 - A batch may have no items, and an item may be for zero cents.
+- A byte order mark at the start of a file is ignored.
 - Raising a limit doesn't bring back an item that was rejected. The client sends it again in a new batch.

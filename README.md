@@ -67,18 +67,27 @@ A return file has the batch's header with `R` for `H`, each rejected item with `
 
 ## Size
 
-In our runs, a batch of 99,999 items for as many accounts took 0.3 s, and about 1.3 s when those accounts had had 125 such batches that week. The 129th was refused with 413, with nothing applied. Nothing is ever deleted. Files are on disk, but accounts, records and summaries are in memory, which grew by about 25 MB for each of those batches.
+In our runs, a batch of 99,999 items for as many accounts took 0.4 s, and about 1.9 s when those accounts had had 120 such batches that week. The 129th was refused with 413, with nothing applied. Nothing is ever deleted. Files are on disk, but accounts, records and summaries are in memory, which grew by about 25 MB for each of those batches.
 
 ## What's proved, and what's tested
 
-Proved, taking the store's word for what it holds:
-- The debits on an account's record never add up to more than its limit. Time takes a debit off the record only when it's 168 hours old, and a new limit takes none off.
-- An item is accepted exactly if it fits in what its account has left after earlier batches and the accepted items before it. Any other gets the right reason. Debiting a batch adds to each account just what was accepted for it.
-- Items make a batch exactly if their count and total equal the trailer's, and their references differ. Reading the fields from the file's columns is only tested.
-- The items that are chosen for the return file are exactly the rejected ones, in file order, each once. Writing their lines is only tested.
-- The step that saves a batch changes no account or record if its client has used its number.
-- The routes for accounts and batches all need a credential.
+The proofs take the store's word for what it holds, and the machine's clock for the time.
 
-Checked at run time, on every change: no account is removed, and no batch's record or summary is altered. An upload also checks that its return file is still right at the moment that it's saved.
+Proved of every route, including any that's added later (src/state.stet):
+- An account is debited by just what the summaries saved in the same change say was accepted for it. A debit stays on record until it's 168 hours old, and no account is removed.
+- So, across all batches, what was accepted for an account in any seven days is within the limit that it has when they end (src/window.stet). **That's by the machine's clock, and only for days that end no earlier than any time at which it has already dated a change.** A clock that runs ahead breaks it in real time, as NOTES.md describes.
+- A batch's record has the operator and the time of the change that saved it. It's saved together with its summary, and neither is ever altered or removed.
+- Every route but `GET /healthz` needs a credential. Checking the token is only tested.
 
-Only tested: that the routes join those steps correctly, that a refused file leaves nothing behind, the summary sheet, the check of tokens, uploads that race, and that a batch is saved whole or not at all through a crash or a bad disk. Weeks of random batches are compared with a model that forgets nothing, and the largest batch is run through the built server.
+Proved of an upload:
+- A file is read as a batch exactly if its lines follow the layout, the count and total in its trailer's columns equal its items', and their references differ. The batch then has just what the columns say. The upload stores nothing until that reading has succeeded. Which error a bad file gets is only tested.
+- An item is accepted exactly if it fits in what its account has left after earlier batches and the accepted items before it. Any other gets the right reason.
+- Every byte of the return file's text is right: the header, a line for each rejected item in file order and for no other, and their count and total. No two lines have the same reference.
+- The step that saves a new batch screens it against the accounts as they are in that change, and the debits and totals that it saves come from that. It saves the batch exactly if the return file that was drafted is still right. That the two stored files are the upload and that draft, each in its place, is only tested.
+- That step changes nothing if the client has used the batch's number, and only reports a repeat for a file with the same hash.
+
+Proved of setting a limit: it's refused exactly if the last seven days have used more. It takes no debit off the record unless it's below their sum, and then only those that have ended. That the route passes on the limit that was asked for is only tested.
+
+Checked at run time as well, on every change: that accounts and their debits stay, and the rules on records and summaries.
+
+Only tested: the replies and downloads, a summary's limit and used columns and its CSV, uploads that race, a clock that's moved, and that a batch is saved whole or not at all through a crash or a bad disk. So is that a stranger learns nothing of a batch, and that no token is logged or saved. Weeks of random limits, batches and power cuts are compared with a model that forgets nothing, and the largest batch is run through the built server.
