@@ -67,7 +67,7 @@ A return file has the batch's header with `R` for `H`, each rejected item with `
 
 ## Size
 
-In our runs, a batch of 99,999 items for as many accounts took 0.4 s, and about 1.9 s when those accounts had had 120 such batches that week. The 129th was refused with 413, with nothing applied. Nothing is ever deleted. Files are on disk, but accounts, records and summaries are in memory, which grew by about 25 MB for each of those batches.
+In our runs, a batch of 99,999 items for as many accounts took 0.4 s, and about 1.6 s when those accounts had had 120 such batches that week. The 129th was refused with 413, with nothing applied. Nothing is ever deleted. Files are on disk, but accounts, records and summaries are in memory, which grew by about 25 MB for each of those batches.
 
 ## What's proved, and what's tested
 
@@ -88,6 +88,6 @@ Proved of an upload:
 
 Proved of setting a limit: it's refused exactly if the last seven days have used more. It takes no debit off the record unless it's below their sum, and then only those that have ended. That the route passes on the limit that was asked for is only tested.
 
-Checked at run time as well, on every change: that accounts and their debits stay, and the rules on records and summaries.
+Checked at run time as well, on every change: that no account is removed, and the rules on records and summaries.
 
 Only tested: the replies and downloads, a summary's limit and used columns and its CSV, uploads that race, a clock that's moved, and that a batch is saved whole or not at all through a crash or a bad disk. So is that a stranger learns nothing of a batch, and that no token is logged or saved. Weeks of random limits, batches and power cuts are compared with a model that forgets nothing, and the largest batch is run through the built server.

@@ -49,16 +49,15 @@ pub State is saved_state.Stored {
     kept_accounts_stay = tx.keeps_rule("an account is never removed", accounts_stay)
     proved require kept_accounts_stay
 
-    debits_stay = accounts.all_changes(before.accounts, (_, old_account, new_account) => {
-      was = old_account else return true
-      new_account is some(account) and keeps_debits(was, account, tx.now)
-    })
-
-    kept_debits_stay = tx.keeps_rule("a debit stays on record for seven days", debits_stay)
-    proved require kept_debits_stay
-
-    // This one is only proved, since it speaks of every account.
+    // These two are only proved. Checking a week of debits would slow down a large batch.
     if not tx.skips_proof {
+      // A debit stays on record for seven days.
+      proved require every id: Text {
+        if before.accounts.row(id) is some(was) {
+          accounts.row(id) is some(account) and keeps_debits(was, account, tx.now)
+        }
+      }
+
       proved require every id: Text { debits_match_summaries(before, after, id, tx.now) }
     }
 

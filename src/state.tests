@@ -26,11 +26,7 @@ fn debited(cents: Small, time: Moment) -> Account {
   account
 }
 
-fn may_replace(was: Account, account: Account) -> Bool {
-  var before = State {}
-  before.accounts.put("A", was)
-  is_allowed(before, state => state.accounts.put("A", account))
-}
+fn may_replace(was: Account, account: Account) -> Bool { keeps_debits(was, account, now) }
 
 test "a debit stays on record for seven days" {
   recent = now - 168h + 1ms
