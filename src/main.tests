@@ -289,6 +289,59 @@ test "batches that arrive together share a limit, and each return file tells the
   })
 }
 
+// Each batch uses up one more account, and so changes what all of the others have to return.
+test "many batches that arrive together are all screened, though each affects the rest" {
+  with_server(() => {
+    accounts = List.filled_by(12, index => "A{index}")
+    for limit, account in accounts { _ = set_limit(account, limit) }
+    debits = accounts.map(account => (account[..], 1))
+
+    set_disk_fault(:slow(500ms))
+    batches = tasks.map_index(12, max_tasks: 12, number => post_batch(number, debits))
+    set_disk_fault(:ok)
+    expect batches.map(batch => batch.status()) == List.filled(12, 201)
+
+    power_loss()
+    start([])
+    expect batches.map(batch => returned(batch)).sorted_by(lines => lines.size)
+      == List.filled_by(12, turn => List.filled_by(turn + 1, index => "I{index} AM14"))
+  })
+}
+
+test "an upload goes through while its accounts are being opened, one after another" {
+  with_server(() => {
+    accounts = List.filled_by(100, index => "A{index}")
+    set_disk_fault(:slow(500ms))
+    (batch, _) = tasks.all(
+      () => post_batch(1, accounts.map(account => (account[..], 1))),
+      () => {
+        for account in accounts { _ = set_limit(account, 1) }
+      },
+    )
+
+    expect batch.status() == 201
+    opened = batch.int_at("totals.accepted_count")
+    expect returned(batch) == List.filled_by(100 - opened, index => "I{opened + index} AC01")
+  })
+}
+
+test "an upload goes through while last week's debits are ending, one after another" {
+  with_server(() => {
+    _ = set_limit("A", 40)
+    for number in 0..40 {
+      _ = post_batch(number, [("A", 1)])
+      move_clock(1s)
+    }
+
+    move_clock(168h - 41s)
+    set_disk_fault(:slow(500ms))
+    batch = post_batch(40, List.filled(40, ("A", 1)))
+    expect batch.status() == 201
+    freed = batch.int_at("totals.accepted_count")
+    expect returned(batch) == List.filled_by(40 - freed, index => "I{freed + index} AM14")
+  })
+}
+
 test "a file that's sent twice at once is applied once" {
   with_server(() => {
     _ = set_limit("A", 100)
