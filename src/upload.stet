@@ -29,6 +29,9 @@ pub fn receive(operator: SignedIn<Text>, request: Request, file: [u8]) -> Receip
     any layout.read_batch(given) returned found { given == file and found == saved }
   }
 
+  // It takes one try, so nothing that others do meanwhile can keep a batch waiting.
+  claim attachments.create_many.calls.size <= 1
+
   batch = request.compute(() => Frozen.of(read_or_refuse(file)))
 
   // A file has to be on disk before the change that refers to it, so the return file is drafted
@@ -109,9 +112,8 @@ fn save(
       and receipt.screened.original.sha256 == original.sha256
   }
 
-  // A new batch with the right draft is always saved.
-  claim if not is_number_used(old state, batch.header)
-      and draft == return_file.contents(batch.header, right) {
+  // A new batch is always saved.
+  claim if not is_number_used(old state, batch.header) {
     succeeds and result is some(receipt) and not receipt.is_repeat
   }
 
