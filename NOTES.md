@@ -21,6 +21,7 @@
 - An item that brings an account exactly to its limit is accepted.
 - A debit stops counting exactly 168 hours after it was accepted.
 - If the machine's clock is set back, an account's time stands still until the clock has caught up, so none of its debits stops counting early. An account's time is that of its last batch, or of when it was opened or its limit was lowered below the debits on its record. Any other new limit leaves its time and its debits alone, whatever the clock says.
+- Batches that arrive together are screened one after another, in any order, and none has to wait for its accounts to stop changing.
 - A batch may have no items, and an item may be for zero cents.
 - A byte order mark at the start of a file is ignored.
 - Raising a limit doesn't bring back an item that was rejected. The client sends it again in a new batch.

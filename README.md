@@ -67,7 +67,7 @@ A return file has the batch's header with `R` for `H`, each rejected item with `
 
 ## Size
 
-In our runs, a batch of 99,999 items for as many accounts took 0.4 s, and about 1.6 s when those accounts had had 120 such batches that week. The 129th was refused with 413, with nothing applied. Nothing is ever deleted. Files are on disk, but accounts, records and summaries are in memory, which grew by about 25 MB for each of those batches.
+In our runs, a batch of 99,999 items for as many accounts took 0.4 s, and about 1.6 s when those accounts had had 120 such batches that week. The 129th was refused with 413, with nothing applied. Nothing is ever deleted. Files are on disk, but accounts, records and summaries are in memory, which grew by about 25 MB for each of those batches. A return file is kept in memory too, at 54 bytes an item, if another batch, a new limit or a debit's end changed it while its batch was being uploaded.
 
 ## What's proved, and what's tested
 
@@ -83,7 +83,7 @@ Proved of an upload:
 - A file is read as a batch exactly if its lines follow the layout, the count and total in its trailer's columns equal its items', and their references differ. The batch then has just what the columns say. The upload stores nothing until that reading has succeeded. Which error a bad file gets is only tested.
 - An item is accepted exactly if it fits in what its account has left after earlier batches and the accepted items before it. Any other gets the right reason.
 - Every byte of the return file's text is right: the header, a line for each rejected item in file order and for no other, and their count and total. No two lines have the same reference.
-- The step that saves a new batch screens it against the accounts as they are in that change, and the debits and totals that it saves come from that. It saves the batch exactly if the return file that was drafted is still right. That the two stored files are the upload and that draft, each in its place, is only tested.
+- The step that saves a new batch screens it against the accounts as they are in that change, and the debits, totals and return file that it saves come from that. It never turns a new batch away, and an upload takes just one try, though the store can still refuse it for lack of room or time. That the files on disk have the upload and the return file's text, each in its place, is only tested.
 - That step changes nothing if the client has used the batch's number, and only reports a repeat for a file with the same hash.
 
 Proved of setting a limit: it's refused exactly if the last seven days have used more. It takes no debit off the record unless it's below their sum, and then only those that have ended. That the route passes on the limit that was asked for is only tested.

@@ -83,7 +83,11 @@ fn download_original(_: SignedIn<Text>, edit out: http.Stream, request: Request,
 
 fn download_return_file(_: SignedIn<Text>, edit out: http.Stream, request: Request, id: Str) {
   screened = find(request, id)
-  send(request, screened.return_file, file_name(screened, "-return.txt"), edit out)
+  name = file_name(screened, "-return.txt")
+  match screened.return_file {
+    :on_disk(file) => send(request, file, name, edit out)
+    :in_record(text) => out.send(http.user_file_download("text/plain", name, copy text.value.bytes))
+  }
 }
 
 fn send(request: Request, file: attachments.File, name: Str, edit out: http.Stream) {

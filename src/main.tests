@@ -411,6 +411,28 @@ test "an account that's opened during an upload changes why its item is returned
   })
 }
 
+test "a return file downloads in the same way if its draft went stale, and the draft isn't kept" {
+  with_server(() => {
+    _ = set_limit("A", 100)
+    usual = download(post_batch(1, [("A", 50)]), "return")
+    move_clock(168h - 1s)
+    set_disk_fault(:slow(2s))
+    batch = post_batch(2, [("A", 70), ("A", 40)])
+    set_disk_fault(:ok)
+
+    raced = download(batch, "return")
+    expect raced.body.lines() == [
+      "RACME      00000002",
+      "XI1              A                   000000000040AM14",
+      "T00001000000000000000040",
+    ]
+    expect raced.header("content-type") == usual.header("content-type")
+    expect raced.header("content-disposition")
+      == usual.header("content-disposition").replace("00000001", "00000002")
+    expect count_files_containing("XI1 ") == 1 and count_files_containing("XI0 ") == 0
+  })
+}
+
 test "an upload goes through when the clock has just been set back past a debit's end" {
   with_server(() => {
     _ = set_limit("A", 100)

@@ -9,6 +9,10 @@ import ./ledger { AccountSummary, Accounts, accepted_in_summary }
 import ./screening { Totals }
 import ./window
 
+// A return file is on disk, unless the draft that was put there had gone stale by the time that its
+// batch was screened. Another draft could go stale too, so the record then holds the text itself.
+pub type ReturnFile = on_disk(attachments.File) | in_record(Frozen<Text>)
+
 // The record of a batch that has been screened.
 pub data Screened {
   header: Header,
@@ -16,8 +20,34 @@ pub data Screened {
   screened_at: Moment,
   totals: Totals,
   original: attachments.File,
+  return_file: ReturnFile,
+}
+
+pub Screened is store.Row {
+  version = 2
+  fn upgrade(take old: ScreenedV1) -> Screened {
+    Screened {
+      header: old.header,
+      operator: old.operator,
+      screened_at: old.screened_at,
+      totals: old.totals,
+      original: old.original,
+      return_file: :on_disk(old.return_file),
+    }
+  }
+}
+
+// A record as it was saved when every return file was on disk.
+data ScreenedV1 {
+  header: Header,
+  operator: Text,
+  screened_at: Moment,
+  totals: Totals,
+  original: attachments.File,
   return_file: attachments.File,
 }
+
+pub ScreenedV1 is store.Row
 
 pub data ScreenedIndexes { client_and_number: store.Index<(Text, Int)> }
 

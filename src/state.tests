@@ -49,7 +49,7 @@ fn record() -> Screened {
     screened_at: now,
     totals: Totals {},
     original: attachments.fake_file("original"),
-    return_file: attachments.fake_file("returns"),
+    return_file: :on_disk(attachments.fake_file("returns")),
   }
 }
 
@@ -62,7 +62,7 @@ test "a screened batch never changes" {
   var before = State {}
   expect is_allowed(before, state => state.add_batch(record()))
   before.add_batch(record())
-  altered = Screened { ..record(), return_file: attachments.fake_file("other returns") }
+  altered = Screened { ..record(), return_file: :on_disk(attachments.fake_file("other returns")) }
   expect not is_allowed(before, state => state.batches.put("1", altered))
   expect not is_allowed(before, state => state.batches.remove("1"))
 }

@@ -35,36 +35,27 @@ pub fn receive(operator: SignedIn<Text>, request: Request, file: [u8]) -> Receip
   batch = request.compute(() => Frozen.of(read_or_refuse(file)))
 
   // A file has to be on disk before the change that refers to it, so the return file is drafted
-  // first. If another batch, a new limit or the passing of time makes the draft wrong meanwhile,
-  // nothing is saved, and we draft again. The request's time limit ends this loop.
-  var now = Clock.now()
-  loop {
-    draft = database.read(request, state => {
-      return_file.write(batch.header, ledger.decide(state.accounts, batch.items, now))
-    })
+  // first. Another batch, a new limit or the passing of time may make the draft wrong meanwhile.
+  now = Clock.now()
+  draft = database.read(request, state => {
+    return_file.write(batch.header, ledger.decide(state.accounts, batch.items, now))
+  })
 
-    (receipt, changed_at) = attachments.create_many(
-      operator,
-      "desk",
-      database.upload_folder(),
-      [file, draft.bytes],
-      database,
-      (state, tx, files) => (save(edit state, edit tx, batch, draft, files[0], files[1]), tx.now),
-    )
-
-    if receipt is some(saved) { return saved }
-
-    // The store's time stands still when the clock steps back a little. A draft by the clock could
-    // then be wrong again and again.
-    now = changed_at
-  }
+  attachments.create_many(
+    operator,
+    "desk",
+    database.upload_folder(),
+    [file, draft.bytes],
+    database,
+    (state, tx, files) => save(edit state, edit tx, batch, draft, files[0], files[1]),
+  )
 }
 
 spec fn is_number_used(state: State, header: Header) -> Bool {
   state.batches.rows_with(it => it.client_and_number, (header.client, header.number)).size() > 0
 }
 
-// Returns none, and changes nothing, if `draft` isn't the right return file any longer.
+// `stored_draft` is the file that has the text of `draft`.
 fn save(
   edit state: State,
   edit tx: Tx,
@@ -72,21 +63,26 @@ fn save(
   draft: Str,
   original: attachments.File,
   stored_draft: attachments.File,
-) -> Receipt? {
+) -> Receipt {
   // Nothing is applied unless the batch is new.
-  claim (succeeds and result is some(receipt) and not receipt.is_repeat)
-    or identical(state, old state)
+  claim (succeeds and not result.is_repeat) or identical(state, old state)
 
   // It isn't new if its client has used its number.
-  claim if succeeds and result is some(receipt) and not receipt.is_repeat {
-    not is_number_used(old state, batch.header)
-  }
+  claim if succeeds and not result.is_repeat { not is_number_used(old state, batch.header) }
 
   // A new batch is screened against the accounts as they are in this change. Its return file, its
   // debits and its record all come from those outcomes.
   spec right = ledger.decide((old state).accounts, batch.items, (old tx).now)
-  claim if succeeds and result is some(receipt) and not receipt.is_repeat {
-    draft == return_file.contents(batch.header, right) and every id: Text {
+  spec right_text = return_file.contents(batch.header, right)
+  claim if succeeds and not result.is_repeat {
+    match result.screened.return_file {
+      :on_disk(file) => identical(file, stored_draft) and draft == right_text
+      :in_record(text) => text.value == right_text and draft != right_text
+    }
+  }
+
+  claim if succeeds and not result.is_repeat {
+    every id: Text {
       ledger.is_debited(
         (old state).accounts.row(id),
         state.accounts.row(id),
@@ -96,26 +92,23 @@ fn save(
     }
   }
 
-  claim if succeeds and result is some(receipt) and not receipt.is_repeat {
-    receipt.screened.header == batch.header
-      and screening.adds_up(receipt.screened.totals, right, none)
-      and state.summaries.row(receipt.id) is some(rows)
+  claim if succeeds and not result.is_repeat {
+    result.screened.header == batch.header
+      and screening.adds_up(result.screened.totals, right, none)
+      and state.summaries.row(result.id) is some(rows)
       and rows.all(row => screening.adds_up(row.totals, right, row.account))
-      and identical(receipt.screened.original, original)
-      and identical(receipt.screened.return_file, stored_draft)
+      and identical(result.screened.original, original)
   }
 
   // The receipt is what's stored, and a repeat's is for a file with the same hash.
-  claim if succeeds and result is some(receipt) {
-    identical(state.batches.row(receipt.id), some(receipt.screened))
-      and receipt.screened.header == batch.header
-      and receipt.screened.original.sha256 == original.sha256
+  claim if succeeds {
+    identical(state.batches.row(result.id), some(result.screened))
+      and result.screened.header == batch.header
+      and result.screened.original.sha256 == original.sha256
   }
 
   // A new batch is always saved.
-  claim if not is_number_used(old state, batch.header) {
-    succeeds and result is some(receipt) and not receipt.is_repeat
-  }
+  claim if not is_number_used(old state, batch.header) { succeeds and not result.is_repeat }
 
   header = batch.header
   earlier = state.batches.find(it => it.client_and_number, (header.client, header.number))
@@ -128,7 +121,7 @@ fn save(
   }
 
   outcomes = ledger.decide(state.accounts, batch.items, tx.now)
-  if return_file.write(header, outcomes) != draft { return none }
+  returns = return_file.write(header, outcomes)
   summaries = ledger.debit_accepted(edit state.accounts, outcomes, tx.now)
 
   id = tx.new_id()
@@ -138,7 +131,11 @@ fn save(
     screened_at: tx.now,
     totals: screening.totals(outcomes),
     original,
-    return_file: stored_draft,
+    return_file: if returns == draft {
+      :on_disk(stored_draft)
+    } else {
+      :in_record(Frozen.of(returns))
+    },
   }
 
   state.batches.insert(id, screened)
