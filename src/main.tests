@@ -174,6 +174,14 @@ test "the summary has each account's totals, as they were when the batch was scr
   })
 }
 
+test "the summary keeps a spreadsheet from taking an account for a date, a number or a formula" {
+  account = each("MAR-1", "1-MAR", "SEPT2", "1-2", "007", "1E5", "TRUE", "-A")
+  with_server(() => {
+    sheet = download(post_batch(1, [(account, 5)]), "summary")
+    expect csv.rows(sheet.body, ',')[1][0] == "'{account}"
+  })
+}
+
 test "batches are listed in pages, newest first" {
   with_server(() => {
     for number in [5, 9, 7] { _ = post_batch(number, []) }
