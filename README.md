@@ -44,7 +44,7 @@ The return file is:
 | `GET /batches/:id` | Shows a record: the client, number, operator, time and totals |
 | `GET /batches/:id/original` | Downloads the file as it was uploaded |
 | `GET /batches/:id/return` | Downloads the return file |
-| `GET /batches/:id/summary` | Downloads the batch's totals for each account, as CSV for a spreadsheet. An account such as 007 is written `'007` |
+| `GET /batches/:id/summary` | Downloads the batch's totals for each account, as CSV for a spreadsheet. An account that it might change gets a `'` before it, as in `'007` and `'A-1`, but not `12` or `ACME` |
 | `GET /healthz` | Says whether it's ready. Only this needs no token |
 
 A bad file gets 422, with the error `malformed`, `count_mismatch`, `total_mismatch` or `repeated_reference`, and nothing of it is kept. One over 6 MB gets 413.

@@ -14,8 +14,8 @@ const headings: List<Text> = [
 ]
 
 pub fn sheet(summaries: [AccountSummary]) -> csv.Writer {
-  // As :words, an account such as 00123 is marked so that a spreadsheet keeps its zeros.
-  var writer = csv.Writer.for_people(',', [:words])
+  // As :codes, an account such as 00123 or MAR-1 is marked so that a spreadsheet keeps it as is.
+  var writer = csv.Writer.for_people(',', [:codes])
   writer.write_row(headings)
   for summary in summaries.sorted_by(it => it.account[..]) { writer.write_row(cells(summary)) }
   writer
