@@ -84,6 +84,7 @@ Proved of an upload:
 - An item is accepted exactly if it fits in what its account has left after earlier batches and the accepted items before it. Any other gets the right reason.
 - Every byte of the return file's text is right: the header, a line for each rejected item in file order and for no other, and their count and total. No two lines have the same reference.
 - The step that saves a new batch screens it against the accounts as they are in that change, and the debits, totals and return file that it saves come from that. It never turns a new batch away, and an upload takes just one try, though the store can still refuse it for lack of room or time. That the files on disk have the upload and the return file's text, each in its place, is only tested.
+- Its summary has one row for each account in the batch, and no other.
 - That step changes nothing if the client has used the batch's number, and only reports a repeat for a file with the same hash.
 
 Proved of setting a limit: it's refused exactly if the last seven days have used more. It takes no debit off the record unless it's below their sum, and then only those that have ended. That the route passes on the limit that was asked for is only tested.

@@ -16,6 +16,13 @@ pub spec fn accepted_in_summary(rows: [AccountSummary], id: Str) -> Int {
   rows.sum(row => if row.account == id { row.totals.accepted_cents } else { 0 })
 }
 
+// Whether there's one row for each account that has an item, and no other row.
+pub spec fn has_each_account_once(rows: [AccountSummary], outcomes: [Outcome]) -> Bool {
+  every id: Text {
+    rows.count(row => row.account == id) == if screening.has_item_for(outcomes, id) { 1 } else { 0 }
+  }
+}
+
 // What's left of an account's limit, or none if it has no limit.
 pub fn available_in(accounts: Accounts, id: Str, now: Moment) -> Cents? {
   claim (result is none) == (accounts.row(id) is none)
@@ -72,6 +79,7 @@ pub fn debit_accepted(
   }
 
   claim every row in result { adds_up(row.totals, outcomes, row.account) }
+  claim has_each_account_once(result, outcomes)
 
   by_account = screening.totals_by_account(outcomes)
   var summaries = List<AccountSummary>()
@@ -92,6 +100,11 @@ pub fn debit_accepted(
     invariant every other: Text {
       accepted_in_summary(summaries, other)
         == if _rest.has(other) { 0 } else { accepted_cents(outcomes, other) }
+    }
+
+    invariant every other: Text {
+      summaries.count(row => row.account == other)
+        == if by_account.has(other) and not _rest.has(other) { 1 } else { 0 }
     }
 
     invariant every row in summaries { adds_up(row.totals, outcomes, row.account) }

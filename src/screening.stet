@@ -109,7 +109,12 @@ pub fn totals(outcomes: [Outcome]) -> Totals {
   sum
 }
 
+pub spec fn has_item_for(outcomes: [Outcome], account: Str) -> Bool {
+  outcomes.any(it => it.item.account == account)
+}
+
 pub fn totals_by_account(outcomes: [Outcome]) -> Map<Text, Totals> {
+  claim every account: Text { result.has(account) == has_item_for(outcomes, account) }
   claim every account: Text {
     (result.get(account)?.accepted_cents else 0) == accepted_cents(outcomes, account)
   }
@@ -120,6 +125,8 @@ pub fn totals_by_account(outcomes: [Outcome]) -> Map<Text, Totals> {
 
   var sums = Map<Text, Totals>()
   for done, outcome in outcomes {
+    invariant every account: Text { sums.has(account) == has_item_for(outcomes[..done], account) }
+
     invariant every account: Text {
       adds_up(sums.get(account) else Totals {}, outcomes[..done], account)
     }

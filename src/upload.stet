@@ -96,6 +96,7 @@ fn save(
     result.screened.header == batch.header
       and screening.adds_up(result.screened.totals, right, none)
       and state.summaries.row(result.id) is some(rows)
+      and ledger.has_each_account_once(rows, right)
       and rows.all(row => screening.adds_up(row.totals, right, row.account))
       and identical(result.screened.original, original)
   }
