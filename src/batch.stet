@@ -52,6 +52,7 @@ fn find_repeat(items: [Item]) -> Size? {
 
   var seen = Set<Text>()
   for index, item in items {
+    // `seen` has every earlier item's reference, and no other.
     invariant every earlier in 0..index { seen.has(items[earlier].reference) }
     invariant every reference in seen {
       any earlier in 0..index { items[earlier].reference == reference }

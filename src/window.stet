@@ -73,7 +73,7 @@ proof fn step_is_on_record(was: Account, change: Change, end: Moment) {
     >= recorded_in_week(SpecMap.of(was.debits), end)
       + if end - change.now < 168h { change.cents } else { 0 }
 
-  // The new cents are at the account's time. With that left out, the record has lost nothing.
+  // The new cents are at the account's time. With that left out of both, nothing has been lost.
   time = change.account.as_of
   before = SpecMap.of(was.debits)
   after = SpecMap.of(change.account.debits)
