@@ -2,6 +2,8 @@
 
 ## Open questions
 - **Can the machine's clock be trusted never to run ahead?** Rule 1 rests on that, since the service can't tell a clock that jumps forward from time that has passed. While the clock is ahead, a batch ends its accounts' debits early, for good, so a limit can be spent twice in a real week. So does lowering a limit below the debits on the account's record. Once the clock is put right, those accounts, and any that were opened meanwhile, keep the wrong date: their debits count until seven days after it, and only a higher limit makes room. A slow clock that's put right jumps forward too, and ends early the debits that it dated. Should the service refuse to work after a large jump, until an operator confirms the date?
+- **How much does the desk screen, and how long must it keep it?** A batch rewrites the week's debits of each of its accounts, so a good file is refused once those are too many for the server's memory, with nothing applied. README.md has the sizes. It goes through if it's split, or once older debits have ended. Nothing is ever deleted either, so memory fills up in the end, and then every batch gets 507. If the desk comes near those sizes, debits need a table of their own, and old batches have to move to disk or be removed.
+- **Should an item be rejected if an earlier batch had its reference?** We only compare references within a batch. So items that are sent again under another batch number are debited again, if they fit.
 - **What is the desk's layout?** SPEC.md names its parts but not its columns. The layout in README.md is ours, and so are the reason codes.
 - **When does a debit happen?** We take the moment that its batch is screened, and seven days are 168 hours. The file carries no date, so a client can't date its way around a limit. A weekly batch that comes five minutes earlier than last week's still meets last week's debits.
 - **May a limit be lowered below what the last seven days have used?** We refuse that, since the account would then be over its limit. It can be lowered to exactly what's used. A window that has already ended is judged by the limit that it had then.
@@ -23,5 +25,5 @@
 - If the machine's clock is set back, an account's time stands still until the clock has caught up, so none of its debits stops counting early. An account's time is that of its last batch, or of when it was opened or its limit was lowered below the debits on its record. Any other new limit leaves its time and its debits alone, whatever the clock says.
 - Batches that arrive together are screened one after another, in any order, and none has to wait for its accounts to stop changing.
 - A batch may have no items, and an item may be for zero cents.
-- A byte order mark at the start of a file is ignored.
+- A byte order mark at the start of a file is ignored, and the trailer needs no line ending. Nothing may follow it: with even a blank line there, the file is refused, and the error says that the trailer's line should have an item.
 - Raising a limit doesn't bring back an item that was rejected. The client sends it again in a new batch.

@@ -67,7 +67,7 @@ A return file has the batch's header with `R` for `H`, each rejected item with `
 
 ## Size
 
-In our runs, a batch of 99,999 items for as many accounts took 0.4 s, and about 1.6 s when those accounts had had 120 such batches that week. The 129th was refused with 413, with nothing applied. Nothing is ever deleted. Files are on disk, but accounts, records and summaries are in memory, which grew by about 25 MB for each of those batches. A return file is kept in memory too, at 54 bytes an item, if another batch, a new limit or a debit's end changed it while its batch was being uploaded.
+In our runs, a batch of 99,999 items for as many accounts took 0.4 s, and about 1.6 s when those accounts had had 120 such batches that week. The 129th was refused with 413, with nothing applied, and by then the data took 7 GB of disk and a restart took 50 s. Less memory brings that point nearer: with `STET_MEMORY=600M`, the 58th batch for 30,000 accounts got 507. Nothing is ever deleted. Files are on disk, but accounts, records and summaries are in memory, which grew by about 25 MB for each of those batches. A return file is kept in memory too, at 54 bytes an item, if another batch, a new limit or a debit's end changed it while its batch was being uploaded.
 
 ## What's proved, and what's tested
 
