@@ -5,6 +5,7 @@ import server/attachments
 import server/http { Request, Response, SignedIn }
 import server/sheets
 import server/verbs { Verbs }
+import ./decision { Status }
 import ./screening { Totals }
 import ./state { database, Screened }
 import ./summary
@@ -27,16 +28,23 @@ pub fn add_routes(edit router: http.Router<Text>) {
   })
 }
 
-data BatchView is Json {
+data BatchView {
   id: Text,
   client: Text,
   number: Int,
   operator: Text,
   screened_at: Moment,
   totals: Totals,
+  status: Status,
+  decided_by: Text?,
+  decided_at: Moment?,
+  reason: Text?,
 }
 
-fn view(id: Str, screened: Screened) -> BatchView {
+BatchView is Json { writes_null = true }
+
+fn view(id: Str, screened: Screened, now: Moment) -> BatchView {
+  signature = screened.decision.signature()
   BatchView {
     id,
     client: screened.header.client,
@@ -44,24 +52,35 @@ fn view(id: Str, screened: Screened) -> BatchView {
     operator: screened.operator,
     screened_at: screened.screened_at,
     totals: screened.totals,
+    status: screened.status(now),
+    decided_by: signature?.operator,
+    decided_at: signature?.time,
+    reason: if screened.decision is :withdrawn(_, reason) { reason } else { none },
   }
 }
 
 fn add(operator: SignedIn<Text>, request: Request, file: http.Body) -> Response {
   receipt = upload.receive(operator, request, file.bytes)
-  http.json_of(if receipt.is_repeat { 200 } else { 201 }, view(receipt.id, receipt.screened))
+  record = view(receipt.id, receipt.screened, Clock.now())
+  http.json_of(if receipt.is_repeat { 200 } else { 201 }, record)
 }
 
 type PageSize = Int where 1 <= it <= 200
-data Wanted is http.Query { from: Text = "", limit: PageSize = 50 }
+data Wanted { from: Text = "", limit: PageSize = 50, status: Status? }
+Wanted is http.Query { null_is_none = false }
 
 data BatchPage { batches: List<BatchView>, next: Text? }
 BatchPage is Json { writes_null = true }
 
 fn list(_: SignedIn<Text>, request: Request, wanted: Wanted) -> BatchPage {
+  now = Clock.now()
   database.read(request, state => {
     newest_first = state.batches.all().reversed()
-    page = newest_first.page(wanted.from, wanted.limit, (id, screened) => some(view(id, screened)))
+    page = newest_first.page(wanted.from, wanted.limit, (id, screened) => {
+      is_wanted = wanted.status is none or wanted.status == screened.status(now)
+      if is_wanted { some(view(id, screened, now)) } else { none }
+    })
+
     BatchPage { batches: page.items, next: page.next }
   })
 }
@@ -70,7 +89,9 @@ fn find(request: Request, id: Str) -> Screened {
   error.found(database.read(request, state => state.batches.get(id)))
 }
 
-fn show(_: SignedIn<Text>, request: Request, id: Str) -> BatchView { view(id, find(request, id)) }
+fn show(_: SignedIn<Text>, request: Request, id: Str) -> BatchView {
+  view(id, find(request, id), Clock.now())
+}
 
 fn file_name(screened: Screened, ending: Str) -> Text {
   "{screened.header.client}-{screened.header.number.zero_pad(8)}{ending}"

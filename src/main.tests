@@ -12,10 +12,9 @@ with scenarios
 
 const token = "a-token-for-the-tests"
 const bos_token = "another-token-for-the-tests"
+const operators = "OPERATOR_TOKENS=ann:{token},bo:{bos_token}"
 
-fn with_server(scenario: fn()) {
-  scenarios.run(main, settings: ["OPERATOR_TOKENS=ann:{token},bo:{bos_token}"], scenario)
-}
+fn with_server(scenario: fn()) { scenarios.run(main, settings: [operators], scenario) }
 
 fn ann() -> TestClient {
   as_user("ann").with_header("authorization", "Bearer {token}")
@@ -470,6 +469,100 @@ test "whatever fails, a batch is saved whole or not at all, and a retry applies 
     expect retry.status() == if was_applied { 200 } else { 201 }
     expect used("A") == 30 and used("B") == 30
     expect download(retry, "original").body == file and returned(retry) == ["I1 AM14"]
+  })
+}
+
+// This batch is called P in the tests below. Screened first, it has INV-2 and INV-5 rejected.
+const batch_p = """
+  HACME      00000001
+  DINV-1           A-1                 000000007000
+  DINV-2           A-1                 000000008000
+  DINV-3           B-2                 000000005000
+  DINV-4           A-1                 000000003000
+  DINV-5           Z-9                 000000000100
+  T00005000000000000023100
+
+  """
+
+fn with_limits(scenario: fn()) {
+  with_server(() => {
+    _ = set_limit("A-1", 10_000)
+    _ = set_limit("B-2", 5_000)
+    scenario()
+  })
+}
+
+fn record_of(batch: Reply) -> Reply { ann().get("/batches/{batch.text_at("id")}") }
+
+fn status_of(batch: Reply) -> Text { record_of(batch).text_at("status") }
+
+fn has_no_decision(batch: Reply) -> Bool {
+  ["decided_by", "decided_at", "reason"].all(field => batch.json_at(field) == "null")
+}
+
+// The ids of the batches that are listed under a status.
+fn listed(status: Str) -> List<Text> {
+  page = ann().get("/batches?status={status}")
+  List.filled_by(page.int_at("batches.size"), index => page.text_at("batches.{index}.id"))
+}
+
+test "a batch that's still held after 168 hours has expired" {
+  with_limits(() => {
+    batch = post_file(batch_p)
+    expect batch.text_at("status") == "held" and has_no_decision(batch)
+    move_clock(168h - 1m)
+    expect status_of(batch) == "held" and used("A-1") == 10_000
+    expect listed("held") == [batch.text_at("id")] and listed("expired").is_empty()
+
+    move_clock(1m)
+    expect status_of(batch) == "expired" and has_no_decision(record_of(batch)) and used("A-1") == 0
+    expect listed("expired") == [batch.text_at("id")] and listed("held").is_empty()
+    repeat = post_file(batch_p)
+    expect repeat.status() == 200 and repeat.body == record_of(batch).body
+  })
+}
+
+test "the batches that have a status are listed in pages, newest first" {
+  with_server(() => {
+    for number in [5, 9, 7] { _ = post_batch(number, []) }
+    move_clock(168h)
+    for number in [1, 2] { _ = post_batch(number, []) }
+
+    first = ann().get("/batches?status=expired&limit=2")
+    expect first.int_at("batches.0.number") == 7 and first.int_at("batches.1.number") == 9
+    second = ann().get("/batches?status=expired&limit=2&from={first.text_at("next")}")
+    expect second.int_at("batches.size") == 1 and second.int_at("batches.0.number") == 5
+    expect ann().get("/batches?status=held&limit=2").json_at("next") == "null"
+    for unknown in ["sent", "HELD", ""] {
+      expect ann().get("/batches?status={unknown}").status() == 400
+    }
+  })
+}
+
+// What the last build without decisions saved, once it had been given those limits and P.
+const old_data = embed "../test/old_data/"
+const old_batch = "/batches/06647ab33791593264723b46e6c6a28f"
+const old_batch_screened_at = Moment.from_ms(1_799_328_015_815)
+
+test "a batch from before decisions were recorded is released, and its debits end as before" {
+  paths = old_data.map(((name, _)) => "data/{name}")
+  files = List.filled_by(paths.size, index => (paths[index][..], old_data[index].1))
+  scenarios.run(main, autostart: false, settings: [operators], files: files, () => {
+    move_clock(old_batch_screened_at + 1h - Clock.now())
+    start([])
+    batch = ann().get(old_batch)
+    expect batch.text_at("status") == "released" and has_no_decision(batch)
+    expect listed("released") == [batch.text_at("id")]
+    expect post_file(batch_p).body == batch.body
+    expect download(batch, "original").body == batch_p
+    expect returned(batch) == ["INV-2 AM14", "INV-5 AC01"]
+    expect csv.rows(download(batch, "summary").body, ',')[1..].map(cells => cells.join(","))
+      == ["'A-1,2,10000,1,8000,10000,0,0", "'B-2,1,5000,0,0,5000,0,0", "'Z-9,0,0,1,100,,,"]
+
+    move_clock(167h - 1m)
+    expect used("A-1") == 10_000
+    move_clock(1m)
+    expect used("A-1") == 0 and status_of(batch) == "released"
   })
 }
 

@@ -5,6 +5,7 @@ import server/saved_state { Tx }
 import server/store
 import ./account { Account }
 import ./batch { Header }
+import ./decision { Decision, Status }
 import ./ledger { AccountSummary, Accounts, accepted_in_summary }
 import ./screening { Totals }
 import ./window
@@ -21,7 +22,11 @@ pub data Screened {
   totals: Totals,
   original: attachments.File,
   return_file: ReturnFile,
+  // The default is for records that were saved before this field was added.
+  decision: Decision = :released_by_hand,
 }
+
+pub fn Screened.status(self, now: Moment) -> Status { @decision.status(@screened_at, now) }
 
 pub Screened is store.Row {
   version = 2
@@ -103,6 +108,14 @@ pub State is saved_state.Stored {
 
     kept_is_attributed = tx.keeps_rule("a record has its own operator and time", is_attributed)
     proved require kept_is_attributed
+
+    start_held = batches.all_changes(before.batches, (_, old_batch, new_batch) => {
+      screened = new_batch else return true
+      old_batch is not none or screened.decision is :undecided
+    })
+
+    kept_start_held = tx.keeps_rule("a new batch is held", start_held)
+    proved require kept_start_held
 
     are_paired = batches.all_changes(before.batches, (id, _, _) => summaries.has(id))
       and summaries.all_changes(before.summaries, (id, _, _) => batches.has(id))

@@ -137,6 +137,7 @@ fn save(
     } else {
       :in_record(Frozen.of(returns))
     },
+    decision: :undecided,
   }
 
   state.batches.insert(id, screened)
