@@ -14,7 +14,11 @@ pub type AccountId = Text where is_code(it, 20)
 // As much as the total in a batch's trailer can hold.
 pub type Cents = Int where 0 <= it <= 999_999_999_999_999_999
 
-// `debits` has what was accepted at each moment of the seven days up to `as_of`.
+// What one batch has had accepted for an account, and the account's time when it was.
+pub data Debit { time: Moment, cents: Cents }
+
+// `debits` has what was accepted at each moment of the seven days up to `as_of`, less what has been
+// withdrawn. Batches that have the same time share an entry.
 pub type Account {
   pub readonly limit: Cents,
   pub readonly as_of: Moment,
@@ -61,6 +65,16 @@ pub fn Account.debit(edit self, amount: Cents) {
   }
 
   if amount > 0 { @debits[@as_of] = (@debits.get(@as_of) else 0) + amount }
+}
+
+pub fn Account.has_ended(self, debit: Debit) -> Bool { @as_of - debit.time >= seven_days }
+
+// Takes a debit off the record, unless it has ended and is gone already.
+pub fn Account.remove(edit self, debit: Debit) {
+  if @has_ended(debit) { return }
+  recorded = @debits.get(debit.time) else 0
+  left = Cents.of(recorded - debit.cents) else panic("a debit stays on record for seven days")
+  if left == 0 { _ = @debits.swap_remove(debit.time) } else { @debits[debit.time] = left }
 }
 
 pub fn Account.set_limit(edit self, limit: Cents, now: Moment) {

@@ -34,3 +34,17 @@ test "a limit can be lowered to what's used, and no further" {
   account.set_limit(30, monday + 168h)
   expect account.available() == 0
 }
+
+test "removing a debit leaves the others, even those with the same time" {
+  var account = busy_account()
+  account.remove(Debit { time: monday + 48h, cents: 10 })
+  expect account.used() == 80
+  account.remove(Debit { time: monday, cents: 60 })
+  expect account.debits.keys() == [monday + 48h] and account.used() == 20
+}
+
+test "removing a debit that has ended changes nothing" {
+  var account = busy_account().at(monday + 168h)
+  account.remove(Debit { time: monday, cents: 60 })
+  expect account.used() == 30
+}

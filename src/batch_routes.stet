@@ -5,20 +5,23 @@ import server/attachments
 import server/http { Request, Response, SignedIn }
 import server/sheets
 import server/verbs { Verbs }
-import ./decision { Status }
+import ./deciding
+import ./decision { Explanation, Status }
 import ./screening { Totals }
 import ./state { database, Screened }
 import ./summary
 import ./upload
 
 // The largest file that the layout allows is 5.1 MB. Most of an upload's memory goes to its
-// accounts' debits of the last seven days.
+// accounts' debits of the last seven days, which a decision rewrites too.
 const upload_limits = http.Options { max_body: 6_000_000, cpu: 5s, memory: 1 << 30 }
+const decision_limits = http.Options { cpu: 5s, memory: 1 << 30 }
 
 pub fn add_routes(edit router: http.Router<Text>) {
   claim before http.Router.adds(_, route, _) { route.entry is :credential }
 
   router.with(upload_limits, group => group.write("POST /batches", add))
+  router.with(decision_limits, group => group.write("POST /batches/:id/withdraw", withdraw))
   router.read("GET /batches", list)
   router.read("GET /batches/:id", show)
   router.stream("GET /batches/:id/original", download_original)
@@ -63,6 +66,14 @@ fn add(operator: SignedIn<Text>, request: Request, file: http.Body) -> Response 
   receipt = upload.receive(operator, request, file.bytes)
   record = view(receipt.id, receipt.screened, Clock.now())
   http.json_of(if receipt.is_repeat { 200 } else { 201 }, record)
+}
+
+data Withdrawal is Json { reason: Explanation }
+
+fn withdraw(operator: SignedIn<Text>, request: Request, id: Str, body: Withdrawal) -> Response {
+  database.write(request, operator, (state, tx) => {
+    http.json_of(200, view(id, deciding.withdraw(edit state, tx, id, body.reason), tx.now))
+  })
 }
 
 type PageSize = Int where 1 <= it <= 200

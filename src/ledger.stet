@@ -1,13 +1,15 @@
-// Screens a batch against the stored accounts, and debits them.
+// Screens a batch against the stored accounts, debits them, and carries out decisions on them.
 import server/store
-import ./account { Account, Cents }
+import ./account { Account, Cents, Debit }
 import ./batch { Item }
 import ./screening { Outcome, Totals, accepted_cents, adds_up, is_right }
 
 pub type Accounts = store.Table<Text, Account>
 
 // An account's limit, and what the last seven days had used of it before a batch.
-pub data Standing { limit: Cents, used: Cents }
+// - `as_of` is the account's time, which dates the batch's debit. It's later than the batch's own
+//   if the clock had been set back, and none for a batch that was released by hand.
+pub data Standing { limit: Cents, used: Cents, as_of: Moment? = none }
 
 // What a batch did to one account. One that has no limit has no standing.
 pub data AccountSummary { account: Text, standing: Standing?, totals: Totals }
@@ -139,8 +141,28 @@ fn debit(edit accounts: Accounts, id: Str, amount: Cents, now: Moment) -> Standi
   claim is_debited((old accounts).row(id), accounts.row(id), amount, now)
 
   var account = (try accounts.get(id)).at(now)
-  standing = Standing { limit: account.limit, used: account.used() }
+  standing = Standing { limit: account.limit, used: account.used(), as_of: account.as_of }
   account.debit(amount)
   accounts.put(id, account)
   standing
+}
+
+// Returns a batch's debit for each account that had any cents accepted.
+pub fn debits_in(rows: [AccountSummary]) -> Map<Text, Debit> {
+  var debits = Map<Text, Debit>()
+  for row in rows {
+    if row.totals.accepted_cents == 0 { continue }
+    time = row.standing?.as_of else panic("an undecided batch's debits are dated")
+    debits[row.account] = Debit { time, cents: row.totals.accepted_cents }
+  }
+
+  debits
+}
+
+pub fn withdraw(edit accounts: Accounts, debits: Map<Text, Debit>) {
+  for id, debit in debits {
+    var account = accounts.get(id) else panic("an account is never removed")
+    account.remove(debit)
+    accounts.put(id, account)
+  }
 }

@@ -74,7 +74,7 @@ test "the summary says how each account stood before the batch" {
   expect debit_accepted(edit accounts, decide(accounts, items, now), now) == [
     AccountSummary {
       account: "S",
-      standing: Standing { limit: 10, used: 6 },
+      standing: Standing { limit: 10, used: 6, as_of: now },
       totals: Totals { rejected_count: 1, rejected_cents: 6 },
     },
     AccountSummary {

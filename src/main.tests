@@ -82,6 +82,7 @@ test "only an operator can see or change anything" {
       }
 
       expect stranger.post("/batches", batch_file(2, []), :text).status() == 401
+      expect stranger.post("/batches/{id}/withdraw", `{"reason":"none"}`).status() == 401
       expect stranger.put("/accounts/A", `{"limit_cents":5}`).status() == 401
     }
   })
@@ -506,6 +507,14 @@ fn listed(status: Str) -> List<Text> {
   List.filled_by(page.int_at("batches.size"), index => page.text_at("batches.{index}.id"))
 }
 
+fn withdraw(batch: Reply, reason: Str = "wrong file", by: TestClient = ann()) -> Reply {
+  by.post("/batches/{batch.text_at("id")}/withdraw", json.object().put("reason", reason).finish())
+}
+
+fn is_conflict(reply: Reply, code: Str) -> Bool {
+  reply.status() == 409 and reply.text_at("error") == code
+}
+
 test "a batch that's still held after 168 hours has expired" {
   with_limits(() => {
     batch = post_file(batch_p)
@@ -519,6 +528,71 @@ test "a batch that's still held after 168 hours has expired" {
     expect listed("expired") == [batch.text_at("id")] and listed("held").is_empty()
     repeat = post_file(batch_p)
     expect repeat.status() == 200 and repeat.body == record_of(batch).body
+
+    expect returned(post_batch(2, [("A-1", 4_000)])).is_empty()
+    expect withdraw(batch).text_at("status") == "withdrawn" and used("A-1") == 4_000
+  })
+}
+
+test "a withdrawal ends its own batch's debits, and changes nothing else" {
+  with_limits(() => {
+    // An account's time stands still while the clock is behind it, so these three share a moment.
+    _ = post_batch(0, [("A-1", 0)])
+    move_clock(-1h)
+    first = post_batch(1, [("A-1", 6_000)])
+    second = post_batch(2, [("A-1", 3_000)])
+    third = post_batch(3, [("A-1", 5_000)])
+    summary = download(first, "summary").body
+    expect withdraw(first, "").status() == 400 and used("A-1") == 9_000
+
+    move_clock(30m)
+    withdrawn = withdraw(first, by: bo())
+    expect withdrawn.status() == 200 and withdrawn.text_at("status") == "withdrawn"
+    expect withdrawn.text_at("decided_by") == "bo" and withdrawn.is_time_near("decided_at", 0s)
+    expect withdrawn.text_at("reason") == "wrong file" and withdrawn.text_at("operator") == "ann"
+    expect used("A-1") == 3_000
+
+    power_loss()
+    start([])
+    repeat = withdraw(first, "another reason")
+    expect repeat.status() == 200 and repeat.body == withdrawn.body and used("A-1") == 3_000
+    expect status_of(second) == "held" and returned(third) == ["I0 AM14"]
+    expect download(first, "summary").body == summary and summary.contains(`"6000"`)
+    expect is_conflict(set_limit("A-1", 2_999), "limit_too_low")
+    expect set_limit("A-1", 3_000).status() == 200
+  })
+}
+
+test "a withdrawal needs a batch, and a reason of 1 to 200 characters" {
+  with_server(() => {
+    batch = post_batch(1, [])
+    for body in ["", `{}`, `{"reason":null}`, `{"reason":5}`, "wrong file"] {
+      expect ann().post("/batches/{batch.text_at("id")}/withdraw", body).status() == 400
+    }
+
+    expect withdraw(batch, "x".repeat(201)).status() == 400 and status_of(batch) == "held"
+    expect withdraw(batch, "é".repeat(200)).text_at("reason") == "é".repeat(200)
+    expect ann().post("/batches/nothing/withdraw", `{"reason":"x"}`).status() == 404
+  })
+}
+
+test "a withdrawal frees the batch's number, even for the very same file" {
+  with_limits(() => {
+    first = post_file(batch_p)
+    _ = withdraw(first)
+    _ = set_limit("A-1", 18_000)
+    second = post_file(batch_p)
+    expect second.status() == 201 and second.text_at("id") != first.text_at("id")
+    expect returned(second) == ["INV-5 AC01"] and returned(first) == ["INV-2 AM14", "INV-5 AC01"]
+
+    power_loss()
+    start([])
+    expect withdraw(first).status() == 200 and used("A-1") == 18_000
+    repeat = post_file(batch_p)
+    expect repeat.status() == 200 and repeat.body == second.body
+    expect is_conflict(post_batch(1, []), "number_used")
+    expect listed("withdrawn") == [first.text_at("id")] and listed("held") == [second.text_at("id")]
+    expect download(first, "original").body == batch_p
   })
 }
 
@@ -553,6 +627,7 @@ test "a batch from before decisions were recorded is released, and its debits en
     batch = ann().get(old_batch)
     expect batch.text_at("status") == "released" and has_no_decision(batch)
     expect listed("released") == [batch.text_at("id")]
+    expect is_conflict(withdraw(batch), "released")
     expect post_file(batch_p).body == batch.body
     expect download(batch, "original").body == batch_p
     expect returned(batch) == ["INV-2 AM14", "INV-5 AC01"]

@@ -5,7 +5,7 @@ import server/saved_state { Tx }
 import server/store
 import ./account { Account }
 import ./batch { Header }
-import ./decision { Decision, Status }
+import ./decision { Decision, Signature, Status }
 import ./ledger { AccountSummary, Accounts, accepted_in_summary }
 import ./screening { Totals }
 import ./window
@@ -58,6 +58,8 @@ pub data ScreenedIndexes { client_and_number: store.Index<(Text, Int)> }
 
 ScreenedIndexes is store.Indexes<Text, Screened> {
   fn add_keys(edit self, _id: Text, screened: Screened) {
+    // Only a withdrawal frees a batch's number.
+    if screened.decision is :withdrawn(_, _) { return }
     @client_and_number.add_unique((screened.header.client, screened.header.number))
   }
 }
@@ -96,14 +98,26 @@ pub State is saved_state.Stored {
       proved require every id: Text { debits_match_summaries(before, after, id, tx.now) }
     }
 
-    batches_stay = batches.all_old_rows(before.batches, _ => false)
-      and summaries.all_old_rows(before.summaries, _ => false)
-    kept_batches_stay = tx.keeps_rule("a screened batch never changes", batches_stay)
+    records_stay = batches.all_changes(before.batches, (_, old_batch, new_batch) => {
+      was = old_batch else return true
+      new_batch is some(screened) and screened == Screened { ..was, decision: screened.decision }
+    })
+
+    batches_stay = records_stay and summaries.all_old_rows(before.summaries, _ => false)
+    kept_batches_stay = tx.keeps_rule("only a screened batch's decision changes", batches_stay)
     proved require kept_batches_stay
 
-    is_attributed = batches.all_changes(before.batches, (_, _, new_batch) => {
+    are_final = batches.all_old_rows(before.batches, was => was.decision is :undecided)
+    kept_are_final = tx.keeps_rule("a decision is final", are_final)
+    proved require kept_are_final
+
+    is_attributed = batches.all_changes(before.batches, (_, old_batch, new_batch) => {
       screened = new_batch else return true
-      screened.operator == tx.user_id and screened.screened_at == tx.now
+      if old_batch is none {
+        screened.operator == tx.user_id and screened.screened_at == tx.now
+      } else {
+        screened.decision.signature() == Signature { operator: tx.user_id, time: tx.now }
+      }
     })
 
     kept_is_attributed = tx.keeps_rule("a record has its own operator and time", is_attributed)

@@ -59,13 +59,40 @@ fn State.add_batch(edit self, screened: Screened) {
   @summaries.put("1", [AccountSummary { account: "A", standing: none, totals: Totals {} }])
 }
 
-test "a screened batch never changes" {
+const signature = Signature { operator: "ann", time: now }
+const withdrawal = Decision.withdrawn(signature, "wrong file")
+
+fn may_decide(was: Screened, decision: Decision) -> Bool {
+  var before = State {}
+  before.add_batch(was)
+  is_allowed(before, state => state.batches.put("1", Screened { ..was, decision }))
+}
+
+test "only a screened batch's decision changes" {
   var before = State {}
   expect is_allowed(before, state => state.add_batch(record()))
   before.add_batch(record())
   altered = Screened { ..record(), return_file: :on_disk(attachments.fake_file("other returns")) }
   expect not is_allowed(before, state => state.batches.put("1", altered))
   expect not is_allowed(before, state => state.batches.remove("1"))
+
+  expect may_decide(record(), withdrawal)
+  decided = Screened { ..altered, decision: withdrawal }
+  expect not is_allowed(before, state => state.batches.put("1", decided))
+}
+
+test "a decision is final" {
+  first = each(Decision.released(signature), withdrawal, Decision.released_by_hand)
+  second = each(Decision.undecided, Decision.released(signature), withdrawal)
+  expect may_decide(Screened { ..record(), decision: first }, second) == (first == second)
+}
+
+test "a decision has its own operator and time" {
+  wrong =
+    each(Signature { ..signature, operator: "bo" }, Signature { ..signature, time: now - 1ms })
+  expect not may_decide(record(), :withdrawn(wrong, "wrong file"))
+  expect not may_decide(record(), :released(wrong))
+  expect not may_decide(record(), :released_by_hand)
 }
 
 test "a batch's summary never changes" {
