@@ -17,8 +17,8 @@ pub type Cents = Int where 0 <= it <= 999_999_999_999_999_999
 // What one batch has had accepted for an account, and the account's time when it was.
 pub data Debit { time: Moment, cents: Cents }
 
-// `debits` has what was accepted at each moment of the seven days up to `as_of`, less what has been
-// withdrawn. Batches that have the same time share an entry.
+// `debits` has what counts from each moment of the seven days up to `as_of`. A batch's debit counts
+// from its screening, and a release moves it. Batches that have the same time share an entry.
 pub type Account {
   pub readonly limit: Cents,
   pub readonly as_of: Moment,

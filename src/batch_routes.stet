@@ -21,7 +21,11 @@ pub fn add_routes(edit router: http.Router<Text>) {
   claim before http.Router.adds(_, route, _) { route.entry is :credential }
 
   router.with(upload_limits, group => group.write("POST /batches", add))
-  router.with(decision_limits, group => group.write("POST /batches/:id/withdraw", withdraw))
+  router.with(decision_limits, group => {
+    group.write("POST /batches/:id/release", release)
+    group.write("POST /batches/:id/withdraw", withdraw)
+  })
+
   router.read("GET /batches", list)
   router.read("GET /batches/:id", show)
   router.stream("GET /batches/:id/original", download_original)
@@ -66,6 +70,12 @@ fn add(operator: SignedIn<Text>, request: Request, file: http.Body) -> Response 
   receipt = upload.receive(operator, request, file.bytes)
   record = view(receipt.id, receipt.screened, Clock.now())
   http.json_of(if receipt.is_repeat { 200 } else { 201 }, record)
+}
+
+fn release(operator: SignedIn<Text>, request: Request, id: Str) -> Response {
+  database.write(request, operator, (state, tx) => {
+    http.json_of(200, view(id, deciding.release(edit state, tx, id), tx.now))
+  })
 }
 
 data Withdrawal is Json { reason: Explanation }

@@ -3,8 +3,27 @@ import error
 import server/saved_state { Tx }
 import ./account { Debit }
 import ./decision { Explanation, Signature }
-import ./ledger
+import ./ledger { DebitEnded }
 import ./state { Screened, State }
+
+pub fn release(edit state: State, tx: Tx, id: Str) -> Screened {
+  var screened = error.found(state.batches.get(id))
+  match screened.status(tx.now) {
+    :held => {}
+    :released => return screened
+    :expired => fail expired()
+    :withdrawn => fail error.conflict("the batch has been withdrawn", code: "withdrawn")
+  }
+
+  // A batch looks held again if the clock is set back, but its room may have been used meanwhile.
+  debits = debits_of(state, id)
+  ledger.release(edit state.accounts, debits, tx.now) catch DebitEnded {} { fail expired() }
+  screened.decision = :released(Signature { operator: tx.user_id, time: tx.now })
+  state.batches.put(id, screened)
+  screened
+}
+
+fn expired() -> error.Error { error.conflict("the batch has expired", code: "expired") }
 
 pub fn withdraw(edit state: State, tx: Tx, id: Str, reason: Explanation) -> Screened {
   var screened = error.found(state.batches.get(id))

@@ -159,6 +159,19 @@ pub fn debits_in(rows: [AccountSummary]) -> Map<Text, Debit> {
   debits
 }
 
+pub data DebitEnded {}
+
+// Moves each debit to its account's present time, so that it counts for seven days from then.
+pub fn release(edit accounts: Accounts, debits: Map<Text, Debit>, now: Moment) {
+  for id, debit in debits {
+    var account = (accounts.get(id) else panic("an account is never removed")).at(now)
+    if account.has_ended(debit) { fail DebitEnded {} }
+    account.remove(debit)
+    account.debit(debit.cents)
+    accounts.put(id, account)
+  }
+}
+
 pub fn withdraw(edit accounts: Accounts, debits: Map<Text, Debit>) {
   for id, debit in debits {
     var account = accounts.get(id) else panic("an account is never removed")

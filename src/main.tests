@@ -82,6 +82,7 @@ test "only an operator can see or change anything" {
       }
 
       expect stranger.post("/batches", batch_file(2, []), :text).status() == 401
+      expect stranger.post("/batches/{id}/release", "").status() == 401
       expect stranger.post("/batches/{id}/withdraw", `{"reason":"none"}`).status() == 401
       expect stranger.put("/accounts/A", `{"limit_cents":5}`).status() == 401
     }
@@ -507,6 +508,10 @@ fn listed(status: Str) -> List<Text> {
   List.filled_by(page.int_at("batches.size"), index => page.text_at("batches.{index}.id"))
 }
 
+fn release(batch: Reply, by: TestClient = ann()) -> Reply {
+  by.post("/batches/{batch.text_at("id")}/release", "")
+}
+
 fn withdraw(batch: Reply, reason: Str = "wrong file", by: TestClient = ann()) -> Reply {
   by.post("/batches/{batch.text_at("id")}/withdraw", json.object().put("reason", reason).finish())
 }
@@ -526,6 +531,7 @@ test "a batch that's still held after 168 hours has expired" {
     move_clock(1m)
     expect status_of(batch) == "expired" and has_no_decision(record_of(batch)) and used("A-1") == 0
     expect listed("expired") == [batch.text_at("id")] and listed("held").is_empty()
+    expect is_conflict(release(batch), "expired")
     repeat = post_file(batch_p)
     expect repeat.status() == 200 and repeat.body == record_of(batch).body
 
@@ -556,6 +562,7 @@ test "a withdrawal ends its own batch's debits, and changes nothing else" {
     start([])
     repeat = withdraw(first, "another reason")
     expect repeat.status() == 200 and repeat.body == withdrawn.body and used("A-1") == 3_000
+    expect is_conflict(release(first), "withdrawn")
     expect status_of(second) == "held" and returned(third) == ["I0 AM14"]
     expect download(first, "summary").body == summary and summary.contains(`"6000"`)
     expect is_conflict(set_limit("A-1", 2_999), "limit_too_low")
@@ -596,6 +603,72 @@ test "a withdrawal frees the batch's number, even for the very same file" {
   })
 }
 
+test "a release is recorded once, and is final" {
+  with_limits(() => {
+    file = batch_p.replace("\n", "\r\n")
+    batch = post_file(file)
+    move_clock(1h)
+    released = release(batch, by: bo())
+    expect released.status() == 200 and released.text_at("status") == "released"
+    expect released.text_at("decided_by") == "bo" and released.is_time_near("decided_at", 0s)
+    expect released.json_at("reason") == "null" and released.text_at("operator") == "ann"
+    expect released.text_at("screened_at") == batch.text_at("screened_at")
+    expect used("A-1") == 10_000 and used("B-2") == 5_000
+
+    power_loss()
+    start([])
+    repeat = release(batch)
+    expect repeat.status() == 200 and repeat.body == released.body
+    expect is_conflict(withdraw(batch), "released") and used("A-1") == 10_000
+    expect post_file(file).body == released.body and is_conflict(post_batch(1, []), "number_used")
+    expect ann().post("/batches/nothing/release", "").status() == 404
+  })
+}
+
+test "a released batch's debits count until 168 hours after the release" {
+  with_limits(() => {
+    batch = post_file(batch_p)
+    move_clock(100h)
+    released = release(batch)
+
+    // These are hours 168 and 200, and a minute before hour 268.
+    for number, step in [68h, 32h, 68h - 1m] {
+      move_clock(step)
+      expect used("A-1") == 10_000
+      expect returned(post_batch(2 + number, [("A-1", 1)])) == ["I0 AM14"]
+      expect is_conflict(set_limit("A-1", 9_999), "limit_too_low")
+      expect release(batch).body == released.body
+    }
+
+    move_clock(1m)
+    expect used("A-1") == 0 and status_of(batch) == "released"
+  })
+}
+
+test "a release moves only its own batch's debit, though another has the same time" {
+  with_limits(() => {
+    _ = post_batch(0, [("A-1", 0)])
+    move_clock(-1h)
+    first = post_batch(1, [("A-1", 6_000)])
+    _ = post_batch(2, [("A-1", 3_000)])
+    move_clock(101h)
+    expect release(first).status() == 200 and used("A-1") == 9_000
+    move_clock(68h)
+    expect used("A-1") == 6_000
+  })
+}
+
+test "setting the clock back doesn't let a batch be released once its room has been used again" {
+  with_limits(() => {
+    first = post_batch(1, [("B-2", 5_000), ("A-1", 10_000)])
+    move_clock(168h)
+    second = post_batch(2, [("A-1", 10_000)])
+    move_clock(-2h)
+    expect is_conflict(release(first), "expired") and release(second).status() == 200
+    expect withdraw(first).status() == 200 and used("A-1") == 10_000 and used("B-2") == 0
+  })
+}
+
 test "the batches that have a status are listed in pages, newest first" {
   with_server(() => {
     for number in [5, 9, 7] { _ = post_batch(number, []) }
@@ -627,6 +700,7 @@ test "a batch from before decisions were recorded is released, and its debits en
     batch = ann().get(old_batch)
     expect batch.text_at("status") == "released" and has_no_decision(batch)
     expect listed("released") == [batch.text_at("id")]
+    expect release(batch).status() == 200 and record_of(batch).body == batch.body
     expect is_conflict(withdraw(batch), "released")
     expect post_file(batch_p).body == batch.body
     expect download(batch, "original").body == batch_p

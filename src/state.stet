@@ -131,6 +131,14 @@ pub State is saved_state.Stored {
     kept_start_held = tx.keeps_rule("a new batch is held", start_held)
     proved require kept_start_held
 
+    are_in_time = batches.all_changes(before.batches, (_, _, new_batch) => {
+      screened = new_batch else return true
+      screened.decision is not :released(_) or tx.now - screened.screened_at < 168h
+    })
+
+    kept_are_in_time = tx.keeps_rule("an expired batch is never released", are_in_time)
+    proved require kept_are_in_time
+
     are_paired = batches.all_changes(before.batches, (id, _, _) => summaries.has(id))
       and summaries.all_changes(before.summaries, (id, _, _) => batches.has(id))
     kept_are_paired = tx.keeps_rule("a record and its summary are saved together", are_paired)

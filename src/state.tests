@@ -87,6 +87,12 @@ test "a decision is final" {
   expect may_decide(Screened { ..record(), decision: first }, second) == (first == second)
 }
 
+test "an expired batch is never released" {
+  expect may_decide(Screened { ..record(), screened_at: now - 168h + 1ms }, :released(signature))
+  expect not may_decide(Screened { ..record(), screened_at: now - 168h }, :released(signature))
+  expect may_decide(Screened { ..record(), screened_at: now - 168h }, withdrawal)
+}
+
 test "a decision has its own operator and time" {
   wrong =
     each(Signature { ..signature, operator: "bo" }, Signature { ..signature, time: now - 1ms })
