@@ -8,7 +8,7 @@ import server/verbs { Verbs }
 import ./deciding
 import ./decision { Explanation, Status }
 import ./screening { Totals }
-import ./state { database, Screened }
+import ./state { database, GeneratedFile, Screened }
 import ./summary
 import ./upload
 
@@ -30,6 +30,7 @@ pub fn add_routes(edit router: http.Router<Text>) {
   router.read("GET /batches/:id", show)
   router.stream("GET /batches/:id/original", download_original)
   router.stream("GET /batches/:id/return", download_return_file)
+  router.stream("GET /batches/:id/release", download_release_file)
   router.with(http.Options { cpu: 5s }, group => {
     group.read("GET /batches/:id/summary", download_summary)
   })
@@ -125,8 +126,17 @@ fn download_original(_: SignedIn<Text>, edit out: http.Stream, request: Request,
 
 fn download_return_file(_: SignedIn<Text>, edit out: http.Stream, request: Request, id: Str) {
   screened = find(request, id)
-  name = file_name(screened, "-return.txt")
-  match screened.return_file {
+  send_generated(request, screened.return_file, file_name(screened, "-return.txt"), edit out)
+}
+
+fn download_release_file(_: SignedIn<Text>, edit out: http.Stream, request: Request, id: Str) {
+  screened = find(request, id)
+  file = error.found(deciding.released_file(screened))
+  send_generated(request, file, file_name(screened, "-release.txt"), edit out)
+}
+
+fn send_generated(request: Request, generated: GeneratedFile, name: Str, edit out: http.Stream) {
+  match generated {
     :on_disk(file) => send(request, file, name, edit out)
     :in_record(text) => out.send(http.user_file_download("text/plain", name, copy text.value.bytes))
   }

@@ -4,7 +4,7 @@ import server/saved_state { Tx }
 import ./account { Debit }
 import ./decision { Explanation, Signature }
 import ./ledger { DebitEnded }
-import ./state { Screened, State }
+import ./state { GeneratedFile, Screened, State }
 
 pub fn release(edit state: State, tx: Tx, id: Str) -> Screened {
   var screened = error.found(state.batches.get(id))
@@ -38,6 +38,16 @@ pub fn withdraw(edit state: State, tx: Tx, id: Str, reason: Explanation) -> Scre
   screened.decision = :withdrawn(Signature { operator: tx.user_id, time: tx.now }, reason)
   state.batches.put(id, screened)
   screened
+}
+
+// Returns none for a batch that was released by hand.
+pub fn released_file(screened: Screened) -> GeneratedFile? {
+  match screened.decision {
+    :released(_) => screened.release_file
+    :released_by_hand => none
+    :undecided | :withdrawn(_, _) =>
+      fail error.conflict("the batch hasn't been released", code: "not_released")
+  }
 }
 
 fn debits_of(state: State, id: Str) -> Map<Text, Debit> {

@@ -76,6 +76,7 @@ test "only an operator can see or change anything" {
         "/batches/{id}",
         "/batches/{id}/original",
         "/batches/{id}/return",
+        "/batches/{id}/release",
         "/batches/{id}/summary",
       ] {
         expect stranger.get(path).status() == 401
@@ -266,7 +267,7 @@ test "a bad file is refused whole, and can be sent again once it's mended" {
 
     expect used("A") == 0 and count_files_containing("HACME") == 0
     expect post_file(file).status() == 201
-    expect used("A") == 30 and count_files_containing("HACME") == 1
+    expect used("A") == 30 and count_files_containing("HACME") == 2  // with its release file
   })
 }
 
@@ -532,6 +533,7 @@ test "a batch that's still held after 168 hours has expired" {
     expect status_of(batch) == "expired" and has_no_decision(record_of(batch)) and used("A-1") == 0
     expect listed("expired") == [batch.text_at("id")] and listed("held").is_empty()
     expect is_conflict(release(batch), "expired")
+    expect is_conflict(download(batch, "release"), "not_released")
     repeat = post_file(batch_p)
     expect repeat.status() == 200 and repeat.body == record_of(batch).body
 
@@ -563,6 +565,7 @@ test "a withdrawal ends its own batch's debits, and changes nothing else" {
     repeat = withdraw(first, "another reason")
     expect repeat.status() == 200 and repeat.body == withdrawn.body and used("A-1") == 3_000
     expect is_conflict(release(first), "withdrawn")
+    expect is_conflict(download(first, "release"), "not_released")
     expect status_of(second) == "held" and returned(third) == ["I0 AM14"]
     expect download(first, "summary").body == summary and summary.contains(`"6000"`)
     expect is_conflict(set_limit("A-1", 2_999), "limit_too_low")
@@ -622,6 +625,64 @@ test "a release is recorded once, and is final" {
     expect is_conflict(withdraw(batch), "released") and used("A-1") == 10_000
     expect post_file(file).body == released.body and is_conflict(post_batch(1, []), "number_used")
     expect ann().post("/batches/nothing/release", "").status() == 404
+  })
+}
+
+test "a released batch has a release file, with plain line endings, which never changes" {
+  expected = """
+    HACME      00000001
+    DINV-1           A-1                 000000007000
+    DINV-3           B-2                 000000005000
+    DINV-4           A-1                 000000003000
+    T00003000000000000015000
+
+    """
+
+  start_of_file = each("", "\u{feff}")
+  with_limits(() => {
+    batch = post_file(start_of_file + batch_p.replace("\n", "\r\n"))
+    expect is_conflict(download(batch, "release"), "not_released")
+
+    // INV-2 would fit now, but nothing is screened again.
+    _ = set_limit("A-1", 50_000)
+    _ = release(batch)
+    expect download(batch, "release").body == expected
+    expect download(batch, "release").contains("ACME-00000001-release.txt")
+
+    power_loss()
+    start([])
+    move_clock(1_000h)
+    expect download(batch, "release").body == expected
+    expect ann().get("/batches/nothing/release").status() == 404
+  })
+}
+
+test "a batch with nothing accepted can be released" {
+  with_limits(() => {
+    batch = post_batch(7, [("Z-9", 100)])
+    expect release(batch).status() == 200
+    expect download(batch, "release").body == "HACME      00000007\nT00000000000000000000000\n"
+  })
+}
+
+test "a withdrawal during an upload changes which item is released" {
+  with_limits(() => {
+    first = post_batch(1, [("A-1", 5_000)])
+    set_disk_fault(:slow(1s))
+    (batch, _) = tasks.all(
+      () => post_batch(2, [("A-1", 7_000), ("A-1", 4_000)]),
+      () => {
+        wait(100ms)
+        withdraw(first)
+      },
+    )
+
+    set_disk_fault(:ok)
+    _ = release(batch)
+    power_loss()
+    start([])
+    expect returned(batch) == ["I1 AM14"] and used("A-1") == 7_000
+    expect download(batch, "release").body == batch_file(2, [("A-1", 7_000)])
   })
 }
 
@@ -701,7 +762,7 @@ test "a batch from before decisions were recorded is released, and its debits en
     expect batch.text_at("status") == "released" and has_no_decision(batch)
     expect listed("released") == [batch.text_at("id")]
     expect release(batch).status() == 200 and record_of(batch).body == batch.body
-    expect is_conflict(withdraw(batch), "released")
+    expect is_conflict(withdraw(batch), "released") and download(batch, "release").status() == 404
     expect post_file(batch_p).body == batch.body
     expect download(batch, "original").body == batch_p
     expect returned(batch) == ["INV-2 AM14", "INV-5 AC01"]

@@ -10,9 +10,10 @@ import ./ledger { AccountSummary, Accounts, accepted_in_summary }
 import ./screening { Totals }
 import ./window
 
-// A return file is on disk, unless the draft that was put there had gone stale by the time that its
-// batch was screened. Another draft could go stale too, so the record then holds the text itself.
-pub type ReturnFile = on_disk(attachments.File) | in_record(Frozen<Text>)
+// A return or release file is on disk, unless the draft that was put there had gone stale by the
+// time that its batch was screened. Another draft could go stale too, so the record then holds the
+// text itself.
+pub type GeneratedFile = on_disk(attachments.File) | in_record(Frozen<Text>)
 
 // The record of a batch that has been screened.
 pub data Screened {
@@ -21,8 +22,10 @@ pub data Screened {
   screened_at: Moment,
   totals: Totals,
   original: attachments.File,
-  return_file: ReturnFile,
-  // The default is for records that were saved before this field was added.
+  return_file: GeneratedFile,
+  // These defaults are for the records that were saved before there were decisions. The release
+  // file is written when a batch is screened, but only given out once it's released.
+  release_file: GeneratedFile? = none,
   decision: Decision = :released_by_hand,
 }
 
@@ -125,10 +128,11 @@ pub State is saved_state.Stored {
 
     start_held = batches.all_changes(before.batches, (_, old_batch, new_batch) => {
       screened = new_batch else return true
-      old_batch is not none or screened.decision is :undecided
+      old_batch is not none
+        or (screened.decision is :undecided and screened.release_file is not none)
     })
 
-    kept_start_held = tx.keeps_rule("a new batch is held", start_held)
+    kept_start_held = tx.keeps_rule("a new batch is held, and has a release file", start_held)
     proved require kept_start_held
 
     are_in_time = batches.all_changes(before.batches, (_, _, new_batch) => {

@@ -50,6 +50,7 @@ fn record() -> Screened {
     totals: Totals {},
     original: attachments.fake_file("original"),
     return_file: :on_disk(attachments.fake_file("returns")),
+    release_file: :on_disk(attachments.fake_file("release")),
     decision: :undecided,
   }
 }
@@ -118,9 +119,13 @@ test "a record has its own operator and time" {
   expect not is_allowed(State {}, state => state.add_batch(wrong))
 }
 
-test "a new batch is held" {
-  released = Screened { ..record(), decision: :released_by_hand }
-  expect not is_allowed(State {}, state => state.add_batch(released))
+test "a new batch is held, and has a release file" {
+  wrong = each(
+    Screened { ..record(), decision: :released_by_hand },
+    Screened { ..record(), release_file: none },
+  )
+
+  expect not is_allowed(State {}, state => state.add_batch(wrong))
 }
 
 test "a record and its summary are saved together" {

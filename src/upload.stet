@@ -6,9 +6,10 @@ import server/saved_state { Tx }
 import ./batch { Batch, Header, Mismatch }
 import ./layout { Malformed }
 import ./ledger
+import ./release_file
 import ./return_file
 import ./screening
-import ./state { database, Screened, State }
+import ./state { database, GeneratedFile, Screened, State }
 
 // A repeat is a file that had been screened already, so nothing was applied this time.
 pub data Receipt { id: Text, screened: Screened, is_repeat: Bool }
@@ -21,7 +22,7 @@ pub fn receive(operator: SignedIn<Text>, request: Request, file: [u8]) -> Receip
     attachments.create_many,
   ]
   claim before attachments.create_many(_, _, _, contents, _, _) {
-    layout.read_batch(file) returned _ and contents.size == 2 and contents[0] == file
+    layout.read_batch(file) returned _ and contents.size == 3 and contents[0] == file
   }
 
   // What's saved is the batch in that file.
@@ -34,35 +35,55 @@ pub fn receive(operator: SignedIn<Text>, request: Request, file: [u8]) -> Receip
 
   batch = request.compute(() => Frozen.of(read_or_refuse(file)))
 
-  // A file has to be on disk before the change that refers to it, so the return file is drafted
-  // first. Another batch, a new limit or the passing of time may make the draft wrong meanwhile.
+  // A file has to be on disk before the change that refers to it, so the return and release files
+  // are drafted first. Another batch, a decision, a new limit or the passing of time may make the
+  // drafts wrong meanwhile.
   now = Clock.now()
-  draft = database.read(request, state => {
-    return_file.write(batch.header, ledger.decide(state.accounts, batch.items, now))
+  (returns, release) = database.read(request, state => {
+    outcomes = ledger.decide(state.accounts, batch.items, now)
+    (return_file.write(batch.header, outcomes), release_file.write(batch.header, outcomes))
   })
 
   attachments.create_many(
     operator,
     "desk",
     database.upload_folder(),
-    [file, draft.bytes],
+    [file, returns.bytes, release.bytes],
     database,
-    (state, tx, files) => save(edit state, edit tx, batch, draft, files[0], files[1]),
+    (state, tx, files) => {
+      return_draft = Draft { text: returns, file: files[1] }
+      release_draft = Draft { text: release, file: files[2] }
+      save(edit state, edit tx, batch, files[0], return_draft, release_draft)
+    },
   )
+}
+
+// `file` is the stored file that has `text`.
+data Draft { text: Str, file: attachments.File }
+
+// Whether `kept` has the right text, and is the draft's file if that has it.
+spec fn has_text(kept: GeneratedFile, draft: Draft, right_text: [u8]) -> Bool {
+  match kept {
+    :on_disk(file) => identical(file, draft.file) and draft.text == right_text
+    :in_record(text) => text.value == right_text and draft.text != right_text
+  }
+}
+
+fn keep(take text: Text, draft: Draft) -> GeneratedFile {
+  if text == draft.text { :on_disk(draft.file) } else { :in_record(Frozen.of(text)) }
 }
 
 spec fn is_number_used(state: State, header: Header) -> Bool {
   state.batches.rows_with(it => it.client_and_number, (header.client, header.number)).size() > 0
 }
 
-// `stored_draft` is the file that has the text of `draft`.
 fn save(
   edit state: State,
   edit tx: Tx,
   batch: Batch,
-  draft: Str,
   original: attachments.File,
-  stored_draft: attachments.File,
+  return_draft: Draft,
+  release_draft: Draft,
 ) -> Receipt {
   // Nothing is applied unless the batch is new.
   claim (succeeds and not result.is_repeat) or identical(state, old state)
@@ -70,15 +91,13 @@ fn save(
   // It isn't new if its client has used its number.
   claim if succeeds and not result.is_repeat { not is_number_used(old state, batch.header) }
 
-  // A new batch is screened against the accounts as they are in this change. Its return file, its
-  // debits and its record all come from those outcomes.
+  // A new batch is screened against the accounts as they are in this change. Its files, its debits
+  // and its record all come from those outcomes.
   spec right = ledger.decide((old state).accounts, batch.items, (old tx).now)
-  spec right_text = return_file.contents(batch.header, right)
   claim if succeeds and not result.is_repeat {
-    match result.screened.return_file {
-      :on_disk(file) => identical(file, stored_draft) and draft == right_text
-      :in_record(text) => text.value == right_text and draft != right_text
-    }
+    has_text(result.screened.return_file, return_draft, return_file.contents(batch.header, right))
+      and result.screened.release_file is some(kept)
+      and has_text(kept, release_draft, release_file.contents(batch.header, right))
   }
 
   claim if succeeds and not result.is_repeat {
@@ -122,7 +141,6 @@ fn save(
   }
 
   outcomes = ledger.decide(state.accounts, batch.items, tx.now)
-  returns = return_file.write(header, outcomes)
   summaries = ledger.debit_accepted(edit state.accounts, outcomes, tx.now)
 
   id = tx.new_id()
@@ -132,11 +150,8 @@ fn save(
     screened_at: tx.now,
     totals: screening.totals(outcomes),
     original,
-    return_file: if returns == draft {
-      :on_disk(stored_draft)
-    } else {
-      :in_record(Frozen.of(returns))
-    },
+    return_file: keep(return_file.write(header, outcomes), return_draft),
+    release_file: keep(release_file.write(header, outcomes), release_draft),
     decision: :undecided,
   }
 

@@ -1,0 +1,47 @@
+// The release file, which has a batch's accepted items in the layout of an upload.
+import ./batch { Header, Item }
+import ./screening { Outcome }
+
+spec fn header_line(header: Header) -> [u8] {
+  "H" + header.client.bytes.pad_end(10, ' ') + zero_padded(header.number, 8) + "\n"
+}
+
+spec fn item_line(item: Item) -> [u8] {
+  "D"
+    + item.reference.bytes.pad_end(16, ' ')
+    + item.account.bytes.pad_end(20, ' ')
+    + zero_padded(item.amount, 12)
+    + "\n"
+}
+
+spec fn item_lines(outcomes: [Outcome]) -> [u8] {
+  outcomes.flat_map(it => if it.rejection is none { item_line(it.item) } else { [] })
+}
+
+spec fn trailer_line(outcomes: [Outcome]) -> [u8] {
+  count = outcomes.count(it => it.rejection is none)
+  total = outcomes.sum(it => if it.rejection is none { it.item.amount } else { 0 })
+  "T" + zero_padded(count, 5) + zero_padded(total, 18) + "\n"
+}
+
+// Every byte of a release file: a line for each accepted item, in file order, and for no other.
+pub spec fn contents(header: Header, outcomes: [Outcome]) -> [u8] {
+  header_line(header) + item_lines(outcomes) + trailer_line(outcomes)
+}
+
+pub fn write(header: Header, outcomes: [Outcome]) -> Text {
+  claim result == contents(header, outcomes)
+
+  var file = "H{header.client.pad_end(10)}{header.number.zero_pad(8)}\n", count = 0, total = 0
+  for done, Outcome { item, rejection } in outcomes {
+    invariant file == header_line(header) + item_lines(outcomes[..done])
+
+    if rejection is not none { continue }
+    file.add("D{item.reference.pad_end(16)}{item.account.pad_end(20)}{item.amount.zero_pad(12)}\n")
+    count += 1
+    total += item.amount
+  }
+
+  file.add("T{count.zero_pad(5)}{total.zero_pad(18)}\n")
+  file
+}
