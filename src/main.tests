@@ -7,6 +7,7 @@ import server/scenarios {
   set_disk_fault, start, wait,
 }
 import server/two_worlds
+import ./layout
 
 with scenarios
 
@@ -730,6 +731,59 @@ test "setting the clock back doesn't let a batch be released once its room has b
   })
 }
 
+test "of a release and a withdrawal that race, just one wins" {
+  delay = each(-5ms, 0ms, 5ms)  // so that each of the two gets to be first
+  with_limits(() => {
+    batch = post_file(batch_p)
+    (released, withdrawn) = simulate(only: [], () => {
+      tasks.all(
+        () => {
+          wait(max(delay, 0ms))
+          release(batch)
+        },
+        () => {
+          wait(max(-delay, 0ms))
+          withdraw(batch, by: bo())
+        },
+      )
+    })
+
+    if released.status() == 200 {
+      expect is_conflict(withdrawn, "released") and record_of(batch).body == released.body
+      expect used("A-1") == 10_000 and download(batch, "release").status() == 200
+    } else {
+      expect is_conflict(released, "withdrawn") and record_of(batch).body == withdrawn.body
+      expect used("A-1") == 0 and download(batch, "release").status() == 409
+    }
+  })
+}
+
+test "a withdrawn file that's sent again twice at once is applied once" {
+  with_limits(() => {
+    _ = withdraw(post_batch(1, [("A-1", 10)]))
+    replies = simulate(only: [], () => tasks.map_index(2, _ => post_batch(1, [("A-1", 10)])))
+    expect replies.map(reply => reply.status()).sorted() == [200, 201] and used("A-1") == 10
+  })
+}
+
+test "whatever fails, a decision is saved whole or not at all, and a retry makes it once" {
+  is_release = each(true, false)
+  with_limits(() => {
+    batch = post_file(batch_p)
+    move_clock(100h)
+    first = simulate(() => if is_release { release(batch) } else { withdraw(batch) })
+    was_saved = status_of(batch) != "held"
+    if first.end is :status(200) { expect was_saved }
+    is_freed = was_saved and not is_release
+    expect (used("A-1"), used("B-2")) == if is_freed { (0, 0) } else { (10_000, 5_000) }
+
+    retry = if is_release { release(batch, by: bo()) } else { withdraw(batch, by: bo()) }
+    expect retry.text_at("decided_by") == if was_saved { "ann" } else { "bo" }
+    move_clock(100h)
+    expect (used("A-1"), used("B-2")) == if is_release { (10_000, 5_000) } else { (0, 0) }
+  })
+}
+
 test "the batches that have a status are listed in pages, newest first" {
   with_server(() => {
     for number in [5, 9, 7] { _ = post_batch(number, []) }
@@ -785,32 +839,107 @@ table Holder | id: Str {
 type Small = Int where 0 <= it <= 9
 type Days = Int where 1 <= it <= 7
 type Debits = List<(Holder, Small)> where it.size <= 4
-type Action = limit(Holder, Small) | upload(Debits) | pass(Days) | power_cut
+
+// A decision or a resend is for the batch that many back from the newest, counting round.
+type Action =
+  | limit(Holder, Small)
+  | upload(Debits)
+  | resend(Small)
+  | release(Small)
+  | withdraw(Small)
+  | pass(Days)
+  | power_cut
+
 type Actions = List<Action> where it.size <= 16
 
-// The model keeps every accepted debit for ever.
-data Accepted { holder: Holder, day: Int, cents: Int }
-type Model { day: Int = 0, limits: Map<Holder, Int> = Map(), history: List<Accepted> = [] }
+// The model keeps every batch for ever. `decision` is "", "released" or "withdrawn".
+data ModelBatch {
+  reply: Reply,
+  number: Int,
+  debits: Debits,
+  accepted: List<(Holder, Int)>,
+  day: Int,
+  decision: Text = "",
+  release_day: Int? = none,
+}
+
+type Model { day: Int = 0, limits: Map<Holder, Int> = Map(), batches: List<ModelBatch> = [] }
+
+fn cents_for(holder: Holder, accepted: [(Holder, Int)]) -> Int {
+  accepted.filter(it => it.0 == holder).sum(it => it.1)
+}
 
 fn Model.used(self, holder: Holder) -> Int {
-  @history.filter(it => it.holder == holder and @day - it.day < 7).sum(it => it.cents)
+  @batches
+    .filter(it => it.decision != "withdrawn" and @day - (it.release_day else it.day) < 7)
+    .sum(it => cents_for(holder, it.accepted))
 }
 
-// Returns the item's reason code, or none if it's accepted.
-fn Model.debit(edit self, holder: Holder, cents: Int) -> Text? {
-  limit = @limits.get(holder) else return "AC01"
-  if @used(holder) + cents > limit { return "AM14" }
-  @history.push(Accepted { holder, day: @day, cents })
-  none
+fn Model.status(self, batch: ModelBatch) -> Text {
+  if batch.decision != "" { return batch.decision }
+  if @day - batch.day < 7 { "held" } else { "expired" }
 }
 
-test "limits, batches and power cuts over several weeks agree with a model" (actions: Actions) {
+fn Model.pick(self, back: Small) -> Size { @batches.size - 1 - back % @batches.size }
+
+// Each of these three takes its step in the model and on the server, and compares them.
+fn Model.upload(edit self, number: Int, debits: Debits) {
+  reply = post_batch(number, debits.map(((holder, cents)) => (holder.id, Int(cents))))
+  if @batches.first_where(it => it.number == number and it.decision != "withdrawn") is some(first) {
+    expect reply.status() == 200 and reply.text_at("id") == first.reply.text_at("id")
+    return
+  }
+
+  var accepted = List<(Holder, Int)>(), rejected = List<Text>()
+  for index, (holder, cents) in debits {
+    total = @used(holder) + cents_for(holder, accepted) + cents
+    match @limits.get(holder) {
+      none => rejected.push("I{index} AC01")
+      some(limit) if total > limit => rejected.push("I{index} AM14")
+      some(_) => accepted.push((holder, cents))
+    }
+  }
+
+  expect reply.status() == 201 and returned(reply) == rejected
+  @batches.push(ModelBatch { reply, number, debits, accepted, day: @day })
+}
+
+fn Model.release(edit self, index: Size) {
+  status = @status(@batches[index])
+  edit batch = @batches[index]
+  reply = release(batch.reply)
+  if status == "expired" or status == "withdrawn" {
+    expect is_conflict(reply, status)
+    return
+  }
+
+  batch.decision = "released"
+  batch.release_day = batch.release_day else @day
+  expect reply.status() == 200
+  items = layout.read_batch(download(reply, "release").body).items
+  expect items.map(it => "{it.account} {it.amount}") == batch.accepted.map(it => "{it.0.id} {it.1}")
+}
+
+fn Model.withdraw(edit self, index: Size) {
+  edit batch = @batches[index]
+  reply = withdraw(batch.reply)
+  if batch.decision == "released" {
+    expect is_conflict(reply, "released")
+  } else {
+    batch.decision = "withdrawn"
+    expect reply.status() == 200
+  }
+}
+
+test "limits, batches, decisions and power cuts over several weeks agree with a model" (
+  actions: Actions,
+) {
   set_time_limit(120s)
   with_server(() => {
     var model = Model {}
 
-    // A starts with a limit, so that most runs have debits to remember.
-    start_up: List<Action> = [:limit(:first, 9)]
+    // A starts with a limit and a batch, so that most runs have debits to remember.
+    start_up: List<Action> = [:limit(:first, 9), :upload([(:first, 2)])]
     for number, action in start_up + actions {
       match action {
         :limit(holder, cents) => {
@@ -818,15 +947,13 @@ test "limits, batches and power cuts over several weeks agree with a model" (act
           expect set_limit(holder.id, cents).status() == if is_allowed { 200 } else { 409 }
           if is_allowed { model.limits[holder] = cents }
         }
-        :upload(debits) => {
-          var expected = List<Text>()
-          for index, (holder, cents) in debits {
-            if model.debit(holder, cents) is some(code) { expected.push("I{index} {code}") }
-          }
-
-          batch = post_batch(number, debits.map(((holder, cents)) => (holder.id, Int(cents))))
-          expect returned(batch) == expected
+        :upload(debits) => model.upload(number, debits)
+        :resend(back) => {
+          earlier = model.batches[model.pick(back)]
+          model.upload(earlier.number, earlier.debits)
         }
+        :release(back) => model.release(model.pick(back))
+        :withdraw(back) => model.withdraw(model.pick(back))
         :pass(days) => {
           move_clock(24h * days)
           model.day += days
@@ -841,6 +968,11 @@ test "limits, batches and power cuts over several weeks agree with a model" (act
         account = ann().get("/accounts/{holder.id}")
         expect account.int_at("limit_cents") == limit
         expect account.int_at("used_cents") == model.used(holder)
+      }
+
+      records = ann().get("/batches")
+      for index, batch in model.batches.reversed() {
+        expect records.text_at("batches.{index}.status") == model.status(batch)
       }
     }
   })

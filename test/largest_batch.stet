@@ -1,5 +1,6 @@
 // Runs the largest batch that the layout allows through the built server, with another account in
-// every item, and then checks that it's really on the disk.
+// every item, and then checks that it's really on the disk. Then it releases and withdraws some.
+import csv
 import exec
 import json { Json }
 import settings
@@ -28,13 +29,13 @@ fn start() -> exec.Child {
   server
 }
 
-fn largest_file(number: Int) -> Text {
+fn largest_file(number: Int, amount: Int = largest_amount) -> Text {
   var file = "HACME      {number.zero_pad(8)}\r\n"
   for index in 0..item_count {
-    file.add("D{index.zero_pad(16)}{index.zero_pad(20)}{largest_amount}\r\n")
+    file.add("D{index.zero_pad(16)}{index.zero_pad(20)}{amount.zero_pad(12)}\r\n")
   }
 
-  file + "T{item_count}{(item_count * largest_amount).zero_pad(18)}\r\n"
+  file + "T{item_count}{(item_count * amount).zero_pad(18)}\r\n"
 }
 
 fn upload(api: web.Client, file: Str) -> Screened {
@@ -43,6 +44,34 @@ fn upload(api: web.Client, file: Str) -> Screened {
 
 fn check(holds: Bool, what: Literal) {
   if not holds { panic("it's not true that {what}") }
+}
+
+fn status_of(api: web.Client, path: Url, request: web.Request) -> Int {
+  :response(response) = api.send(path, request) else panic("the server didn't answer")
+  response.status
+}
+
+fn release(api: web.Client, batch: Screened) -> Int {
+  status_of(api, "/batches/{batch.id}/release", web.Request { method: "POST" })
+}
+
+fn withdraw(api: web.Client, batch: Screened) -> Int {
+  reason = json.object().put("reason", "wrong file").finish()
+  status_of(api, "/batches/{batch.id}/withdraw", web.Request {
+    method: "POST",
+    body: :json(reason),
+  })
+}
+
+fn has_release_file(api: web.Client, batch: Screened, original: Str) -> Bool {
+  api.get("/batches/{batch.id}/release").text() == original.replace("\r", "")
+}
+
+// The summary of a batch of zero cents says what every account has used.
+fn has_each_used(api: web.Client, cents: Int, number: Int) -> Bool {
+  probe = upload(api, largest_file(number, amount: 0))
+  rows = csv.rows(api.get("/batches/{probe.id}/summary").text(), ',')
+  rows.count(cells => cells[6] == "{cents}") == item_count
 }
 
 fn main() {
@@ -73,6 +102,26 @@ fn main() {
   check(returns.text().lines().size == item_count + 2, "every item is returned")
   summary = api.get("/batches/{first.id}/summary")
   check(summary.text().lines().size == item_count + 1, "every account is in the summary")
+
+  check(withdraw(api, first) == 200, "the first batch is withdrawn")
+  raced = upload(api, largest_file(3, amount: 1))
+  answers = tasks.all(() => release(api, raced), () => withdraw(api, raced))
+  check(answers == (200, 409) or answers == (409, 200), "just one decision wins")
+  used = if answers.0 == 200 { 1 } else { 0 }
+  check(has_each_used(api, used, number: 4), "only a released batch's debits count")
+  if answers.0 == 200 {
+    check(has_release_file(api, raced, largest_file(3, amount: 1)), "every item is released")
+  } else {
+    status = status_of(api, "/batches/{raced.id}/release", web.Request {})
+    check(status == 409, "a withdrawn batch has no release file")
+  }
+
+  again = upload(api, largest_file(1))
+  check(release(api, again) == 200, "the first file is screened again, and released")
+  _ = exec.stop(server, :kill, 0s)
+  server = start()
+  check(has_release_file(api, again, largest_file(1)), "its release file is kept")
+  check(has_each_used(api, used + largest_amount, number: 5), "its debits count once")
 
   check(exec.stop(server, :term, 10s) is :exited(0), "the server stops cleanly")
 }
