@@ -71,6 +71,14 @@ pub fn Account.has_ended(self, debit: Debit) -> Bool { @as_of - debit.time >= se
 
 // Takes a debit off the record, unless it has ended and is gone already.
 pub fn Account.remove(edit self, debit: Debit) {
+  claim @limit == old @limit and @as_of == old @as_of
+  spec cents = if (old @as_of) - debit.time < 168h { debit.cents } else { 0 }
+  claim @used() == old @used() - cents
+  claim every time: Moment {
+    (@debits.get(time) else 0)
+      == ((old @debits).get(time) else 0) - if time == debit.time { cents } else { 0 }
+  }
+
   if @has_ended(debit) { return }
   recorded = @debits.get(debit.time) else 0
   left = Cents.of(recorded - debit.cents) else panic("a debit stays on record for seven days")

@@ -7,6 +7,23 @@ import ./ledger { DebitEnded }
 import ./state { GeneratedFile, Screened, State }
 
 pub fn release(edit state: State, tx: Tx, id: Str) -> Screened {
+  spec before = (old state).batches.row(id)
+  claim if succeeds { identical(state.batches.row(id), some(result)) }
+  claim if before is some(was) {
+    match was.decision {
+      :released(_) | :released_by_hand => succeeds and identical(state, old state)
+      :withdrawn(_, _) => fails
+      :undecided => if succeeds {
+        result.decision == :released(Signature { operator: tx.user_id, time: tx.now })
+      }
+    }
+  }
+
+  // An undecided batch is only refused once it has expired, or one of its debits has ended.
+  claim if fails and before is some(was) and was.decision is :undecided {
+    tx.now - was.screened_at >= 168h or has_ended_debit(old state, id, tx.now)
+  }
+
   var screened = error.found(state.batches.get(id))
   match screened.status(tx.now) {
     :held => {}
@@ -23,9 +40,25 @@ pub fn release(edit state: State, tx: Tx, id: Str) -> Screened {
   screened
 }
 
+spec fn has_ended_debit(state: State, batch_id: Str, now: Moment) -> Bool {
+  state.summaries.row(batch_id) is some(rows) and any id: Text {
+    ledger.is_too_late(state.accounts.row(id), ledger.debit_in(rows, id), now)
+  }
+}
+
 fn expired() -> error.Error { error.conflict("the batch has expired", code: "expired") }
 
 pub fn withdraw(edit state: State, tx: Tx, id: Str, reason: Explanation) -> Screened {
+  claim if succeeds { identical(state.batches.row(id), some(result)) }
+  claim if (old state).batches.row(id) is some(was) {
+    match was.decision {
+      :released(_) | :released_by_hand => fails
+      :withdrawn(_, _) => succeeds and identical(state, old state)
+      :undecided => succeeds
+        and result.decision == :withdrawn(Signature { operator: tx.user_id, time: tx.now }, reason)
+    }
+  }
+
   var screened = error.found(state.batches.get(id))
   match screened.status(tx.now) {
     :held | :expired => {}

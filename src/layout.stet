@@ -30,7 +30,7 @@ spec fn is_header_line(line: [u8], header: Header) -> Bool {
     and line[11..19].parse_digits(10) == header.number
 }
 
-spec fn is_item_line(line: [u8], item: Item) -> Bool {
+pub spec fn is_item_line(line: [u8], item: Item) -> Bool {
   line.size == 49
     and line[0] == 'D'
     and is_padded(line[1..17], item.reference)

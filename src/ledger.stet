@@ -3,6 +3,7 @@ import server/store
 import ./account { Account, Cents, Debit }
 import ./batch { Item }
 import ./screening { Outcome, Totals, accepted_cents, adds_up, is_right }
+import ./window
 
 pub type Accounts = store.Table<Text, Account>
 
@@ -16,6 +17,20 @@ pub data AccountSummary { account: Text, standing: Standing?, totals: Totals }
 
 pub spec fn accepted_in_summary(rows: [AccountSummary], id: Str) -> Int {
   rows.sum(row => if row.account == id { row.totals.accepted_cents } else { 0 })
+}
+
+// The debit that a summary has for an account, or none if no cents were accepted for it.
+pub spec fn debit_in(rows: [AccountSummary], id: Str) -> Debit? {
+  row = try rows.last()
+  cents = row.totals.accepted_cents
+  if row.account != id or cents == 0 { return debit_in(rows[..rows.size - 1], id) }
+  Debit { time: try row.standing?.as_of, cents: try Cents.of(cents) }
+}
+
+// Whether `debit` is for these cents, and is dated at the account's time.
+pub spec fn is_dated(debit: Debit?, cents: Int, account: Account?) -> Bool {
+  dated = debit else return cents == 0
+  dated.cents == cents and account?.as_of == dated.time
 }
 
 // Whether there's one row for each account that has an item, and no other row.
@@ -80,6 +95,10 @@ pub fn debit_accepted(
     accepted_in_summary(result, id) == accepted_cents(outcomes, id)
   }
 
+  claim every id: Text {
+    is_dated(debit_in(result, id), accepted_cents(outcomes, id), accounts.row(id))
+  }
+
   claim every row in result { adds_up(row.totals, outcomes, row.account) }
   claim has_each_account_once(result, outcomes)
 
@@ -107,6 +126,14 @@ pub fn debit_accepted(
     invariant every other: Text {
       summaries.count(row => row.account == other)
         == if by_account.has(other) and not _rest.has(other) { 1 } else { 0 }
+    }
+
+    invariant every other: Text {
+      if _rest.has(other) {
+        debit_in(summaries, other) is none
+      } else {
+        is_dated(debit_in(summaries, other), accepted_cents(outcomes, other), accounts.row(other))
+      }
     }
 
     invariant every row in summaries { adds_up(row.totals, outcomes, row.account) }
@@ -139,6 +166,7 @@ fn debit(edit accounts: Accounts, id: Str, amount: Cents, now: Moment) -> Standi
   proved require amount <= (available_in(accounts, id, now) else 0)
   claim accounts.differs_only_at(old accounts, id)
   claim is_debited((old accounts).row(id), accounts.row(id), amount, now)
+  claim result?.as_of == accounts.row(id)?.as_of
 
   var account = (try accounts.get(id)).at(now)
   standing = Standing { limit: account.limit, used: account.used(), as_of: account.as_of }
@@ -149,8 +177,12 @@ fn debit(edit accounts: Accounts, id: Str, amount: Cents, now: Moment) -> Standi
 
 // Returns a batch's debit for each account that had any cents accepted.
 pub fn debits_in(rows: [AccountSummary]) -> Map<Text, Debit> {
+  claim every id: Text { result.get(id) == debit_in(rows, id) }
+
   var debits = Map<Text, Debit>()
-  for row in rows {
+  for done, row in rows {
+    invariant every id: Text { debits.get(id) == debit_in(rows[..done], id) }
+
     if row.totals.accepted_cents == 0 { continue }
     time = row.standing?.as_of else panic("an undecided batch's debits are dated")
     debits[row.account] = Debit { time, cents: row.totals.accepted_cents }
@@ -159,11 +191,50 @@ pub fn debits_in(rows: [AccountSummary]) -> Map<Text, Debit> {
   debits
 }
 
+// Whether `after` is `before` with a batch's debit moved to the account's present time. An account
+// that the batch didn't debit stays as it was.
+pub spec fn is_released(before: Account?, after: Account?, debit: Debit?, now: Moment) -> Bool {
+  moved = debit else return identical(before, after)
+  before is some(was)
+    and after is some(account)
+    and account.limit == was.limit
+    and window.is_step(was, account, moved, moved.cents, now)
+}
+
+// The same, with the debit taken off. No time passes for the account.
+pub spec fn is_withdrawn(before: Account?, after: Account?, debit: Debit?) -> Bool {
+  taken = debit else return identical(before, after)
+  before is some(was)
+    and after is some(account)
+    and account.limit == was.limit
+    and window.is_step(was, account, taken, 0, was.as_of)
+}
+
+// Whether the account's time, or the clock, is 168 hours past the debit's.
+pub spec fn is_too_late(account: Account?, debit: Debit?, now: Moment) -> Bool {
+  account is some(was) and debit is some(taken) and max(was.as_of, now) - taken.time >= 168h
+}
+
 pub data DebitEnded {}
 
 // Moves each debit to its account's present time, so that it counts for seven days from then.
 pub fn release(edit accounts: Accounts, debits: Map<Text, Debit>, now: Moment) {
+  claim if succeeds {
+    every id: Text {
+      is_released((old accounts).row(id), accounts.row(id), debits.get(id), now)
+    }
+  }
+
+  claim if fails {
+    any id: Text { is_too_late((old accounts).row(id), debits.get(id), now) }
+  }
+
   for id, debit in debits {
+    invariant every other: Text {
+      done = if _rest.has(other) { none } else { debits.get(other) }
+      is_released((old accounts).row(other), accounts.row(other), done, now)
+    }
+
     var account = (accounts.get(id) else panic("an account is never removed")).at(now)
     if account.has_ended(debit) { fail DebitEnded {} }
     account.remove(debit)
@@ -173,7 +244,16 @@ pub fn release(edit accounts: Accounts, debits: Map<Text, Debit>, now: Moment) {
 }
 
 pub fn withdraw(edit accounts: Accounts, debits: Map<Text, Debit>) {
+  claim every id: Text {
+    is_withdrawn((old accounts).row(id), accounts.row(id), debits.get(id))
+  }
+
   for id, debit in debits {
+    invariant every other: Text {
+      done = if _rest.has(other) { none } else { debits.get(other) }
+      is_withdrawn((old accounts).row(other), accounts.row(other), done)
+    }
+
     var account = accounts.get(id) else panic("an account is never removed")
     account.remove(debit)
     accounts.put(id, account)

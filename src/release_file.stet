@@ -1,5 +1,7 @@
 // The release file, which has a batch's accepted items in the layout of an upload.
 import ./batch { Header, Item }
+import ./layout
+import ./return_file
 import ./screening { Outcome }
 
 spec fn header_line(header: Header) -> [u8] {
@@ -44,4 +46,32 @@ pub fn write(header: Header, outcomes: [Outcome]) -> Text {
 
   file.add("T{count.zero_pad(5)}{total.zero_pad(18)}\n")
   file
+}
+
+// Without its LF, a line is what an upload would have for that item.
+pub proof fn line_reads_back(item: Item) {
+  claim item_line(item).size == 50 and layout.is_item_line(item_line(item)[..49], item)
+
+  return_file.code_is_padded(item.reference, 16)
+  return_file.code_is_padded(item.account, 20)
+  number_reads_back(item.amount, 12)
+}
+
+// Each item has its line in one of a batch's two files, between those of the items before and after
+// it, and adds nothing to the other. A batch's references differ, so no other line is for that
+// item.
+pub proof fn each_item_is_in_one_file(earlier: [Outcome], outcome: Outcome, later: [Outcome]) {
+  spec all = earlier + [outcome] + later
+  spec released_around = item_lines(earlier) + item_lines(later)
+  spec returned_around = return_file.item_lines(earlier) + return_file.item_lines(later)
+  claim if outcome.rejection is some(reason) {
+    item_lines(all) == released_around
+      and return_file.item_lines(all)
+        == return_file.item_lines(earlier)
+          + return_file.item_line(outcome.item, reason)
+          + return_file.item_lines(later)
+  } else {
+    item_lines(all) == item_lines(earlier) + item_line(outcome.item) + item_lines(later)
+      and return_file.item_lines(all) == returned_around
+  }
 }

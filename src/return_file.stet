@@ -28,7 +28,7 @@ spec fn header_line(header: Header) -> [u8] {
   "R" + header.client.bytes.pad_end(10, ' ') + zero_padded(header.number, 8) + "\n"
 }
 
-spec fn item_line(item: Item, reason: Reason) -> [u8] {
+pub spec fn item_line(item: Item, reason: Reason) -> [u8] {
   "X"
     + item.reference.bytes.pad_end(16, ' ')
     + item.account.bytes.pad_end(20, ' ')
@@ -40,7 +40,7 @@ spec fn item_line(item: Item, reason: Reason) -> [u8] {
     + "\n"
 }
 
-spec fn item_lines(outcomes: [Outcome]) -> [u8] {
+pub spec fn item_lines(outcomes: [Outcome]) -> [u8] {
   outcomes.flat_map(it => if it.rejection is some(reason) {
     item_line(it.item, reason)
   } else {
@@ -98,7 +98,7 @@ pub proof fn no_item_is_listed_twice(batch: Batch, earlier: Int, later: Int, a: 
   line_has_its_columns(batch.items[later], b)
 }
 
-proof fn code_is_padded(code: Text, width: Int) {
+pub proof fn code_is_padded(code: Text, width: Int) {
   require 0 <= width <= 20, is_code(code, width)
   claim code.bytes.pad_end(width, ' ').size == width
   claim is_padded(code.bytes.pad_end(width, ' '), code)

@@ -6,7 +6,7 @@ import server/store
 import ./account { Account }
 import ./batch { Header }
 import ./decision { Decision, Signature, Status }
-import ./ledger { AccountSummary, Accounts, accepted_in_summary }
+import ./ledger { AccountSummary, Accounts, accepted_in_summary, debit_in }
 import ./screening { Totals }
 import ./window
 
@@ -89,16 +89,23 @@ pub State is saved_state.Stored {
     kept_accounts_stay = tx.keeps_rule("an account is never removed", accounts_stay)
     proved require kept_accounts_stay
 
-    // These two are only proved. Checking a week of debits would slow down a large batch.
+    // These are only proved. Checking a week of debits would slow down a large batch.
     if not tx.skips_proof {
-      // A debit stays on record for seven days.
-      proved require every id: Text {
+      // A debit stays on record for seven days, unless its batch is decided.
+      spec is_decision = any id: Text { is_decided(before, after, id) }
+      proved require is_decision or every id: Text {
         if before.accounts.row(id) is some(was) {
           accounts.row(id) is some(account) and keeps_debits(was, account, tx.now)
         }
       }
 
-      proved require every id: Text { debits_match_summaries(before, after, id, tx.now) }
+      proved require is_decision
+        or every id: Text { debits_match_summaries(before, after, id, tx.now) }
+
+      proved require every id: Text { has_dated_debits(before, after, id) }
+      proved require every id: Text {
+        if is_decided(before, after, id) { debits_match_decision(before, after, id, tx.now) }
+      }
     }
 
     records_stay = batches.all_changes(before.batches, (_, old_batch, new_batch) => {
@@ -164,5 +171,34 @@ spec fn debits_match_summaries(before: State, after: State, id: Str, now: Moment
   accepted = after.summaries.sum_change(before.summaries, rows => accepted_in_summary(rows, id))
   cents = accepted else return false
   account = after.accounts.row(id) else return cents == 0
-  window.is_step(before.accounts.row(id) else Account(0, now), account, cents, now)
+  window.is_step(before.accounts.row(id) else Account(0, now), account, none, cents, now)
+}
+
+// A new summary has each of its debits as it was recorded, so that a decision can find it.
+spec fn has_dated_debits(before: State, after: State, batch_id: Str) -> Bool {
+  rows = after.summaries.row(batch_id) else return true
+  before.summaries.row(batch_id) is not none or every id: Text {
+    ledger.is_dated(debit_in(rows, id), accepted_in_summary(rows, id), after.accounts.row(id))
+  }
+}
+
+spec fn is_decided(before: State, after: State, batch_id: Str) -> Bool {
+  before.batches.row(batch_id) is some(was)
+    and after.batches.row(batch_id) is some(screened)
+    and screened.decision != was.decision
+}
+
+// A decision moves or ends the debits in its batch's summary, and its change does nothing else.
+spec fn debits_match_decision(before: State, after: State, batch_id: Str, now: Moment) -> Bool {
+  rows = before.summaries.row(batch_id) else return false
+  screened = after.batches.row(batch_id) else return false
+  after.batches.differs_only_at(before.batches, batch_id) and every id: Text {
+    was = before.accounts.row(id)
+    account = after.accounts.row(id)
+    if screened.decision is :withdrawn(_, _) {
+      ledger.is_withdrawn(was, account, debit_in(rows, id))
+    } else {
+      ledger.is_released(was, account, debit_in(rows, id), now)
+    }
+  }
 }

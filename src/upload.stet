@@ -74,7 +74,11 @@ fn keep(take text: Text, draft: Draft) -> GeneratedFile {
 }
 
 spec fn is_number_used(state: State, header: Header) -> Bool {
-  state.batches.rows_with(it => it.client_and_number, (header.client, header.number)).size() > 0
+  any id: Text {
+    state.batches.row(id) is some(screened)
+      and screened.header == header
+      and screened.decision is not :withdrawn(_, _)
+  }
 }
 
 fn save(
@@ -88,7 +92,7 @@ fn save(
   // Nothing is applied unless the batch is new.
   claim (succeeds and not result.is_repeat) or identical(state, old state)
 
-  // It isn't new if its client has used its number.
+  // It isn't new if its client's number belongs to a batch that isn't withdrawn.
   claim if succeeds and not result.is_repeat { not is_number_used(old state, batch.header) }
 
   // A new batch is screened against the accounts as they are in this change. Its files, its debits
