@@ -180,9 +180,7 @@ pub fn debits_in(rows: [AccountSummary]) -> Map<Text, Debit> {
   claim every id: Text { result.get(id) == debit_in(rows, id) }
 
   var debits = Map<Text, Debit>()
-  for done, row in rows {
-    invariant every id: Text { debits.get(id) == debit_in(rows[..done], id) }
-
+  for row in rows {
     if row.totals.accepted_cents == 0 { continue }
     time = row.standing?.as_of else panic("an undecided batch's debits are dated")
     debits[row.account] = Debit { time, cents: row.totals.accepted_cents }
