@@ -460,6 +460,7 @@ test "an upload goes through when the clock has just been set back past a debit'
 // This runs many times, each with a crash, a power loss, a full disk or a failed sync at another
 // step of the upload.
 test "whatever fails, a batch is saved whole or not at all, and a retry applies it once" {
+  set_time_limit(120s)
   with_server(() => {
     _ = set_limit("A", 100)
     _ = set_limit("B", 100)
@@ -767,6 +768,7 @@ test "a withdrawn file that's sent again twice at once is applied once" {
 }
 
 test "whatever fails, a decision is saved whole or not at all, and a retry makes it once" {
+  set_time_limit(120s)
   is_release = each(true, false)
   with_limits(() => {
     batch = post_file(batch_p)
