@@ -1,11 +1,13 @@
 # Notes
 
 ## Open questions
-None. The seven that the owner has decided are at the end.
+- **Is it right that an account that's opened again still has its debits of the last seven days?** The ticket treats a closed account as one that has no limit, and says that setting a limit opens it again. But if it started afresh, closing and opening it would let a week's limit be spent twice, against rule 1. So its debits go on counting, and a limit below them gets 409 `limit_too_low` and leaves it closed.
+
+The seven that the owner has decided are at the end.
 
 ## Rules that must always hold
-1. What's released for an account in any seven days never adds up to more than its limit. Nor does what's accepted for it in any seven days, leaving out withdrawn batches. The days are those of the machine's clock, which must never run ahead.
-2. An item is rejected only if its account has no limit, or it doesn't fit in what's left of the limit at its place in the file.
+1. What's released for an account in any seven days never adds up to more than its limit. Nor does what's accepted for it in any seven days, leaving out withdrawn batches. The days are those of the machine's clock, which must never run ahead. This holds across a closing, and while an account is closed, its last limit is the one that's meant.
+2. An item is rejected only if its account is closed or has no limit, or it doesn't fit in what's left of the limit at its place in the file.
 3. A batch whose trailer doesn't match its items is refused whole, and nothing in it is applied.
 4. The return file lists exactly the rejected items, in file order, each once. The release file lists exactly the accepted ones in the same way, so together they have each of the batch's items exactly once.
 5. A batch is applied once, however often it's sent. Its debits, record and files are saved together or not at all. Its files and summary never change, and nor does its record, but for the decision.
@@ -13,17 +15,21 @@ None. The seven that the owner has decided are at the end.
 7. Only the desk's operators can see or change anything.
 8. A decision is final, and is saved whole or not at all, so no batch is both released and withdrawn. It touches no other batch's debits.
 9. A client's number belongs to at most one batch that isn't withdrawn.
+10. No item that's screened while its account is closed is accepted, even one for zero cents. Only setting a limit opens the account again.
+11. Closing an account changes no other account, and no batch.
 
 ## Other rules
 - A rejected item uses none of the limit, so a smaller item after it can still be accepted.
 - An item that brings an account exactly to its limit is accepted.
 - A debit stops counting exactly 168 hours after its batch was released, or after it was screened if it's still held then. A withdrawal ends it at once.
-- If the machine's clock is set back, an account's time stands still until the clock has caught up, so none of its debits stops counting early. An account's time is that of its last batch or release, or of when it was opened or its limit was lowered below the debits on its record. Any other new limit leaves its time and its debits alone, whatever the clock says.
+- If the machine's clock is set back, an account's time stands still until the clock has caught up, so none of its debits stops counting early. An account's time is that of its last batch or release, or of when it was first opened or its limit was lowered below the debits on its record. Any other new limit leaves its time and its debits alone, whatever the clock says. So does a closing, and a batch that's screened while it's closed.
 - If the clock is set back, an expired batch can show as `held` again. Releasing it still gets 409 `expired` if any of its accounts' time has passed its debit's end, since that room may have been used again.
 - Batches that arrive together are screened one after another, in any order, and none has to wait for its accounts to stop changing.
+- A batch that arrives during a closing is screened wholly before it or wholly after it.
+- A closed account's debits end, and are moved by a release or ended by a withdrawal, just as an open one's are. That shows if it's opened again.
 - A batch may have no items, and an item may be for zero cents.
 - A byte order mark at the start of a file is ignored, and the trailer needs no line ending. Nothing may follow it: with even a blank line there, the file is refused, and the error says that the trailer's line should have an item.
-- Raising a limit doesn't bring back an item that was rejected. The client sends it again in a new batch.
+- Raising a limit, or opening an account again, doesn't bring back an item that was rejected. The client sends it again in a new batch.
 - A reason's characters are Unicode code points, and spaces count. A bad reason gets 400 whatever the batch's status, even in a repeat.
 - An empty `?status=` is an unknown status, and gets 400.
 - A batch from before releases were recorded counts as released when it was screened.
