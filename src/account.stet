@@ -19,10 +19,13 @@ pub data Debit { time: Moment, cents: Cents }
 
 // `debits` has what counts from each moment of the seven days up to `as_of`. A batch's debit counts
 // from its screening, and a release moves it. Batches that have the same time share an entry.
+// - A closed account keeps its limit and its debits. Its batches can still be decided, and the
+//   debits still count if it's opened again.
 pub type Account {
   pub readonly limit: Cents,
   pub readonly as_of: Moment,
   pub readonly debits: Map<Moment, Cents>,
+  pub readonly is_closed: Bool = false,
 }
   claim maps.sum(@debits, cents => cents) <= @limit
 
@@ -50,7 +53,7 @@ pub fn Account.at(self, now: Moment) -> Account {
   as_of = max(@as_of, now)
   var debits = copy @debits
   debits.retain((time, _) => as_of - time < seven_days)
-  Account { limit: @limit, as_of, debits }
+  Account { limit: @limit, as_of, debits, is_closed: @is_closed }
 }
 
 pub fn Account.debit(edit self, amount: Cents) {
@@ -104,3 +107,5 @@ pub fn Account.set_limit(edit self, limit: Cents, now: Moment) {
 
   @limit = limit
 }
+
+pub fn Account.close(edit self) { @is_closed = true }

@@ -4,6 +4,7 @@ import json { Json }
 import server/http { Request, Response, SignedIn }
 import server/verbs { Verbs }
 import ./account { Account, AccountId, Cents, LimitTooLow }
+import ./ledger
 import ./state { database }
 
 pub fn add_routes(edit router: http.Router<Text>) {
@@ -11,6 +12,7 @@ pub fn add_routes(edit router: http.Router<Text>) {
 
   router.read("GET /accounts/:id", show)
   router.write("PUT /accounts/:id", set_limit)
+  router.write("DELETE /accounts/:id", close)
 }
 
 data AccountView is Json { account: Text, limit_cents: Int, used_cents: Int, available_cents: Int }
@@ -26,7 +28,10 @@ fn view(id: Str, account: Account) -> AccountView {
 
 fn show(_: SignedIn<Text>, request: Request, id: Str) -> AccountView {
   now = Clock.now()
-  database.read(request, state => view(id, error.found(state.accounts.get(id)).at(now)))
+  database.read(
+    request,
+    state => view(id, error.found(ledger.find_open(state.accounts, id)).at(now)),
+  )
 }
 
 data NewLimit is Json { limit_cents: Cents }
@@ -41,5 +46,14 @@ fn set_limit(operator: SignedIn<Text>, request: Request, id: Str, new: NewLimit)
 
     state.accounts.put(id, account)
     http.json_of(200, view(id, account.at(tx.now)))
+  })
+}
+
+fn close(operator: SignedIn<Text>, request: Request, id: Str) -> Response {
+  database.write(request, operator, (state, _) => {
+    var account = error.found(ledger.find_open(state.accounts, id))
+    account.close()
+    state.accounts.put(id, account)
+    http.empty(204)
   })
 }

@@ -12,7 +12,7 @@ pub type Accounts = store.Table<Text, Account>
 //   if the clock had been set back, and none for a batch that was released by hand.
 pub data Standing { limit: Cents, used: Cents, as_of: Moment? = none }
 
-// What a batch did to one account. One that has no limit has no standing.
+// What a batch did to one account. One that's closed or has no limit has no standing.
 pub data AccountSummary { account: Text, standing: Standing?, totals: Totals }
 
 pub spec fn accepted_in_summary(rows: [AccountSummary], id: Str) -> Int {
@@ -40,14 +40,20 @@ pub spec fn has_each_account_once(rows: [AccountSummary], outcomes: [Outcome]) -
   }
 }
 
-// What's left of an account's limit, or none if it has no limit.
+// Returns none for a closed account, as for one that was never opened.
+pub fn find_open(accounts: Accounts, id: Str) -> Account? {
+  account = try accounts.get(id)
+  if account.is_closed { none } else { account }
+}
+
+// What's left of an account's limit, or none if it's closed or has no limit.
 pub fn available_in(accounts: Accounts, id: Str, now: Moment) -> Cents? {
-  claim (result is none) == (accounts.row(id) is none)
-  claim if accounts.row(id) is some(account) {
+  claim (result is not none) == (accounts.row(id)?.is_closed == false)
+  claim if accounts.row(id) is some(account) and not account.is_closed {
     result is some(left) and left == account.limit - account.at(now).debits.values().sum()
   }
 
-  (try accounts.get(id)).at(now).available()
+  (try find_open(accounts, id)).at(now).available()
 }
 
 // Returns what would become of each item, without debiting anything.
@@ -166,9 +172,9 @@ fn debit(edit accounts: Accounts, id: Str, amount: Cents, now: Moment) -> Standi
   proved require amount <= (available_in(accounts, id, now) else 0)
   claim accounts.differs_only_at(old accounts, id)
   claim is_debited((old accounts).row(id), accounts.row(id), amount, now)
-  claim result?.as_of == accounts.row(id)?.as_of
+  claim if amount > 0 { result?.as_of == accounts.row(id)?.as_of }
 
-  var account = (try accounts.get(id)).at(now)
+  var account = (try find_open(accounts, id)).at(now)
   standing = Standing { limit: account.limit, used: account.used(), as_of: account.as_of }
   account.debit(amount)
   accounts.put(id, account)

@@ -87,6 +87,7 @@ test "only an operator can see or change anything" {
       expect stranger.post("/batches/{id}/release", "").status() == 401
       expect stranger.post("/batches/{id}/withdraw", `{"reason":"none"}`).status() == 401
       expect stranger.put("/accounts/A", `{"limit_cents":5}`).status() == 401
+      expect stranger.delete("/accounts/A").status() == 401
     }
   })
 }
@@ -803,17 +804,118 @@ test "the batches that have a status are listed in pages, newest first" {
   })
 }
 
+fn close(account: Str, by: TestClient = ann()) -> Reply { by.delete("/accounts/{account}") }
+
+fn is_hidden(account: Str) -> Bool { ann().get("/accounts/{account}").status() == 404 }
+
+fn summary_rows(batch: Reply) -> List<Text> {
+  csv.rows(download(batch, "summary").body, ',')[1..].map(cells => cells.join(","))
+}
+
+// Both of its items fit, if both accounts are open.
+const two_invoices = """
+  HACME      00000001
+  DINV-1           A-1                 000000007000
+  DINV-2           B-2                 000000002000
+  T00002000000000000009000
+
+  """
+
+test "any operator can close an account, once, and that outlasts a power failure" {
+  with_limits(() => {
+    expect close("A-1", by: anonymous()).status() == 401
+    expect ann().get("/accounts/A-1").int_at("limit_cents") == 10_000
+    closed = close("A-1", by: bo())
+    expect closed.status() == 204 and closed.body == ""
+    expect is_hidden("A-1") and close("A-1").status() == 404
+
+    power_loss()
+    start([])
+    expect is_hidden("A-1") and close("A-1").status() == 404
+    for unknown in ["Z-9", "b-2", "B".repeat(21)] { expect close(unknown).status() == 404 }
+    expect ann().get("/accounts/B-2").int_at("limit_cents") == 5_000
+  })
+}
+
+test "every item for a closed account gets AC01, even one for zero cents" {
+  file = """
+    HACME      00000002
+    DINV-1           A-1                 000000007000
+    DINV-2           B-2                 000000002000
+    DINV-3           A-1                 000000000000
+    T00003000000000000009000
+
+    """
+
+  with_limits(() => {
+    _ = close("A-1")
+    batch = post_file(file)
+    expect batch.status() == 201 and used("B-2") == 2_000 and is_hidden("A-1")
+    expect summary_rows(batch) == ["'A-1,0,0,2,7000,,,", "'B-2,1,2000,0,0,5000,0,3000"]
+    expect download(batch, "return").body.lines() == [
+      "RACME      00000002",
+      "XINV-1           A-1                 000000007000AC01",
+      "XINV-3           A-1                 000000000000AC01",
+      "T00002000000000000007000",
+    ]
+  })
+}
+
+test "a closing leaves an earlier batch as it was, and it can be withdrawn and sent again" {
+  parts = ["original", "return", "summary"]
+  with_limits(() => {
+    batch = post_file(two_invoices)
+    expect batch.int_at("totals.accepted_count") == 2
+    files = parts.map(part => download(batch, part).body)
+    expect close("A-1").status() == 204
+    expect status_of(batch) == "held" and record_of(batch).body == batch.body
+    expect parts.map(part => download(batch, part).body) == files
+
+    expect withdraw(batch).status() == 200 and used("B-2") == 0 and is_hidden("A-1")
+    again = post_file(two_invoices)
+    expect again.status() == 201 and returned(again) == ["INV-1 AC01"]
+  })
+}
+
+test "a batch from before a closing is released whole, and the account stays closed" {
+  with_limits(() => {
+    batch = post_file(two_invoices)
+    _ = close("A-1")
+    repeat = post_file(two_invoices)
+    expect repeat.status() == 200 and repeat.body == batch.body
+    expect release(batch).status() == 200 and download(batch, "release").body == two_invoices
+    expect is_hidden("A-1") and returned(post_batch(2, [("A-1", 1)])) == ["I0 AC01"]
+  })
+}
+
 // What the last build without decisions saved, once it had been given those limits and P.
 const old_data = embed "../test/old_data/"
 const old_batch = "/batches/06647ab33791593264723b46e6c6a28f"
 const old_batch_screened_at = Moment.from_ms(1_799_328_015_815)
 
-test "a batch from before decisions were recorded is released, and its debits end as before" {
+// Starts the server on that data, an hour later.
+fn with_old_data(scenario: fn()) {
   paths = old_data.map(((name, _)) => "data/{name}")
   files = List.filled_by(paths.size, index => (paths[index][..], old_data[index].1))
   scenarios.run(main, autostart: false, settings: [operators], files: files, () => {
     move_clock(old_batch_screened_at + 1h - Clock.now())
     start([])
+    scenario()
+  })
+}
+
+test "the accounts from before there were closings are open, and can be closed" {
+  with_old_data(() => {
+    expect close("A-1").status() == 204
+    power_loss()
+    start([])
+    expect is_hidden("A-1") and used("B-2") == 5_000
+    expect returned(post_batch(2, [("A-1", 0), ("B-2", 0)])) == ["I0 AC01"]
+  })
+}
+
+test "a batch from before decisions were recorded is released, and its debits end as before" {
+  with_old_data(() => {
     batch = ann().get(old_batch)
     expect batch.text_at("status") == "released" and has_no_decision(batch)
     expect listed("released") == [batch.text_at("id")]
@@ -822,7 +924,7 @@ test "a batch from before decisions were recorded is released, and its debits en
     expect post_file(batch_p).body == batch.body
     expect download(batch, "original").body == batch_p
     expect returned(batch) == ["INV-2 AM14", "INV-5 AC01"]
-    expect csv.rows(download(batch, "summary").body, ',')[1..].map(cells => cells.join(","))
+    expect summary_rows(batch)
       == ["'A-1,2,10000,1,8000,10000,0,0", "'B-2,1,5000,0,0,5000,0,0", "'Z-9,0,0,1,100,,,"]
 
     move_clock(167h - 1m)
