@@ -88,9 +88,10 @@ pub fn Account.remove(edit self, debit: Debit) {
   if left == 0 { _ = @debits.swap_remove(debit.time) } else { @debits[debit.time] = left }
 }
 
+// This also opens a closed account again.
 pub fn Account.set_limit(edit self, limit: Cents, now: Moment) {
   claim fails == (limit < (old self).at(now).used())
-  claim if fails { identical(self, old self) } else { @limit == limit }
+  claim if fails { identical(self, old self) } else { @limit == limit and not @is_closed }
 
   // The clock may be wrong, and a debit that's forgotten can't be brought back. So time only passes
   // here if the limit is below what's on record.
@@ -106,6 +107,7 @@ pub fn Account.set_limit(edit self, limit: Cents, now: Moment) {
   }
 
   @limit = limit
+  @is_closed = false
 }
 
 pub fn Account.close(edit self) { @is_closed = true }

@@ -888,6 +888,63 @@ test "a batch from before a closing is released whole, and the account stays clo
   })
 }
 
+test "setting a limit opens an account again, and what was rejected stays rejected" {
+  with_limits(() => {
+    _ = close("A-1")
+    batch = post_file(two_invoices)
+    expect returned(batch) == ["INV-1 AC01"]
+    opened = set_limit("A-1", 3_000)
+    expect opened.status() == 200 and opened.int_at("available_cents") == 3_000
+
+    power_loss()
+    start([])
+    expect returned(post_batch(2, [("A-1", 3_000), ("A-1", 1)])) == ["I1 AM14"]
+    expect returned(batch) == ["INV-1 AC01"]
+  })
+}
+
+test "closing an account and opening it again doesn't let a week's limit be spent twice" {
+  with_limits(() => {
+    _ = release(post_file(two_invoices))
+    _ = close("A-1")
+    expect is_conflict(set_limit("A-1", 6_999), "limit_too_low") and is_hidden("A-1")
+    expect set_limit("A-1", 10_000).int_at("used_cents") == 7_000
+    expect returned(post_batch(2, [("A-1", 3_001), ("A-1", 3_000)])) == ["I0 AM14"]
+
+    _ = close("A-1")
+    move_clock(168h)
+    expect set_limit("A-1", 1).int_at("available_cents") == 1 and not is_hidden("A-1")
+  })
+}
+
+test "what was decided while an account was closed counts once it's opened again" {
+  with_limits(() => {
+    batches = [1_000, 2_000, 4_000].map(cents => post_batch(cents, [("A-1", cents)]))
+    _ = close("A-1")
+    move_clock(100h)
+    expect release(batches[0]).status() == 200 and withdraw(batches[1]).status() == 200
+    expect set_limit("A-1", 10_000).int_at("used_cents") == 5_000
+    move_clock(68h)
+    expect used("A-1") == 1_000
+    move_clock(100h)
+    expect used("A-1") == 0
+  })
+}
+
+test "an account that's closed and opened while the clock is a year ahead keeps its debits" {
+  with_limits(() => {
+    _ = post_file(two_invoices)
+    move_clock(365 * 24h)
+    _ = close("A-1")
+    expect returned(post_batch(2, [("A-1", 1)])) == ["I0 AC01"]
+    expect set_limit("A-1", 10_000).status() == 200
+    move_clock(-365 * 24h)
+    expect used("A-1") == 7_000
+    move_clock(168h)
+    expect used("A-1") == 0
+  })
+}
+
 // What the last build without decisions saved, once it had been given those limits and P.
 const old_data = embed "../test/old_data/"
 const old_batch = "/batches/06647ab33791593264723b46e6c6a28f"
@@ -911,6 +968,7 @@ test "the accounts from before there were closings are open, and can be closed" 
     start([])
     expect is_hidden("A-1") and used("B-2") == 5_000
     expect returned(post_batch(2, [("A-1", 0), ("B-2", 0)])) == ["I0 AC01"]
+    expect set_limit("A-1", 10_000).int_at("used_cents") == 10_000
   })
 }
 
