@@ -945,6 +945,65 @@ test "an account that's closed and opened while the clock is a year ahead keeps 
   })
 }
 
+test "a batch that races a closing is screened wholly before it or wholly after it" {
+  delay = each(0ms, 2ms, 100ms)  // so that each of the two gets to be first
+  with_limits(() => {
+    (batch, closed) = simulate(only: [], () => {
+      tasks.all(
+        () => post_batch(1, List.filled(1_000, ("A-1", 1))),
+        () => {
+          wait(delay)
+          close("A-1", by: bo())
+        },
+      )
+    })
+
+    expect batch.status() == 201 and closed.status() == 204 and is_hidden("A-1")
+    accepted = batch.int_at("totals.accepted_count")
+    expect accepted == 0 or accepted == 1_000
+    expect returned(batch) == List.filled_by(1_000 - accepted, index => "I{index} AC01")
+    expect set_limit("A-1", 10_000).int_at("used_cents") == accepted
+  })
+}
+
+test "an account that's closed while an upload is being stored is left out of its release file" {
+  with_limits(() => {
+    set_disk_fault(:slow(1s))
+    (batch, _) = tasks.all(
+      () => post_batch(1, [("B-2", 2_000), ("A-1", 7_000)]),
+      () => {
+        wait(100ms)
+        close("A-1")
+      },
+    )
+
+    set_disk_fault(:ok)
+    _ = release(batch)
+    expect returned(batch) == ["I1 AC01"]
+    expect download(batch, "release").body == batch_file(1, [("B-2", 2_000)])
+  })
+}
+
+test "of two operators who close an account at once, one gets 404" {
+  with_limits(() => {
+    (anns, bos) =
+      simulate(only: [], () => tasks.all(() => close("A-1"), () => close("A-1", by: bo())))
+    expect [anns.status(), bos.status()].sorted() == [204, 404] and is_hidden("A-1")
+  })
+}
+
+test "whatever fails, a closing that was answered is saved, and no debit is lost" {
+  set_time_limit(120s)
+  with_limits(() => {
+    _ = post_file(two_invoices)
+    first = simulate(() => close("A-1"))
+    was_saved = is_hidden("A-1")
+    if first.end is :status(204) { expect was_saved }
+    expect close("A-1").status() == if was_saved { 404 } else { 204 }
+    expect set_limit("A-1", 10_000).int_at("used_cents") == 7_000 and used("B-2") == 2_000
+  })
+}
+
 // What the last build without decisions saved, once it had been given those limits and P.
 const old_data = embed "../test/old_data/"
 const old_batch = "/batches/06647ab33791593264723b46e6c6a28f"
@@ -1005,6 +1064,7 @@ type Debits = List<(Holder, Small)> where it.size <= 4
 // A decision or a resend is for the batch that many back from the newest, counting round.
 type Action =
   | limit(Holder, Small)
+  | close(Holder)
   | upload(Debits)
   | resend(Small)
   | release(Small)
@@ -1093,7 +1153,7 @@ fn Model.withdraw(edit self, index: Size) {
   }
 }
 
-test "limits, batches, decisions and power cuts over several weeks agree with a model" (
+test "limits, closings, batches, decisions and power cuts over several weeks agree with a model" (
   actions: Actions,
 ) {
   set_time_limit(120s)
@@ -1108,6 +1168,10 @@ test "limits, batches, decisions and power cuts over several weeks agree with a 
           is_allowed = cents >= model.used(holder)
           expect set_limit(holder.id, cents).status() == if is_allowed { 200 } else { 409 }
           if is_allowed { model.limits[holder] = cents }
+        }
+        :close(holder) => {
+          had_limit = model.limits.swap_remove(holder) is not none
+          expect close(holder.id).status() == if had_limit { 204 } else { 404 }
         }
         :upload(debits) => model.upload(number, debits)
         :resend(back) => {
@@ -1126,6 +1190,7 @@ test "limits, batches, decisions and power cuts over several weeks agree with a 
         }
       }
 
+      for holder in Holder.all { expect is_hidden(holder.id) == not model.limits.has(holder) }
       for holder, limit in model.limits {
         account = ann().get("/accounts/{holder.id}")
         expect account.int_at("limit_cents") == limit

@@ -1,5 +1,6 @@
 // Runs the largest batch that the layout allows through the built server, with another account in
-// every item, and then checks that it's really on the disk. Then it releases and withdraws some.
+// every item, and then checks that it's really on the disk. Then it releases and withdraws some,
+// and closes every account.
 import csv
 import exec
 import json { Json }
@@ -74,6 +75,12 @@ fn has_each_used(api: web.Client, cents: Int, number: Int) -> Bool {
   rows.count(cells => cells[6] == "{cents}") == item_count
 }
 
+fn send_to_each_account(api: web.Client, request: web.Request) {
+  _ = tasks.map_index(item_count, max_tasks: 64, index => {
+    api.request("/accounts/{index.zero_pad(20)}", request).status
+  })
+}
+
 fn main() {
   url = settings.url("URL") else panic("URL isn't set")
   auth = web.bearer_from_secret(copy token, url)
@@ -82,10 +89,7 @@ fn main() {
 
   // Each account has room for one item, and not for two.
   limit = json.object().put("limit_cents", 2 * largest_amount - 1).finish()
-  _ = tasks.map_index(item_count, max_tasks: 64, index => {
-    put = web.Request { method: "PUT", body: :json(limit) }
-    api.request("/accounts/{index.zero_pad(20)}", put).status
-  })
+  send_to_each_account(api, web.Request { method: "PUT", body: :json(limit) })
 
   first = upload(api, largest_file(1))
   check(first.totals.accepted_count == item_count, "the first batch is accepted")
@@ -122,6 +126,15 @@ fn main() {
   server = start()
   check(has_release_file(api, again, largest_file(1)), "its release file is kept")
   check(has_each_used(api, used + largest_amount, number: 5), "its debits count once")
+
+  held = upload(api, largest_file(6, amount: 1))
+  send_to_each_account(api, web.Request { method: "DELETE" })
+  _ = exec.stop(server, :kill, 0s)
+  server = start()
+  refused = upload(api, largest_file(7, amount: 0))
+  codes = api.get("/batches/{refused.id}/return").text().count("AC01")
+  check(codes == item_count, "every closed account's item gets AC01")
+  check(release(api, held) == 200, "a batch from before the closings is released")
 
   check(exec.stop(server, :term, 10s) is :exited(0), "the server stops cleanly")
 }
