@@ -46,6 +46,7 @@ pub fn Account.available(self) -> Cents { @limit - @used() }
 // time never goes back, since a window that ended earlier could hold debits that are forgotten.
 pub fn Account.at(self, now: Moment) -> Account {
   claim result.limit == @limit and result.as_of == max(@as_of, now)
+  claim result.is_closed == @is_closed
   claim every time: Moment {
     result.debits.get(time) == if result.as_of - time < 168h { @debits.get(time) } else { none }
   }

@@ -40,6 +40,8 @@ pub spec fn has_each_account_once(rows: [AccountSummary], outcomes: [Outcome]) -
   }
 }
 
+pub spec fn is_closed(accounts: Accounts, id: Str) -> Bool { accounts.row(id)?.is_closed == true }
+
 // Returns none for a closed account, as for one that was never opened.
 pub fn find_open(accounts: Accounts, id: Str) -> Account? {
   account = try accounts.get(id)
@@ -48,12 +50,24 @@ pub fn find_open(accounts: Accounts, id: Str) -> Account? {
 
 // What's left of an account's limit, or none if it's closed or has no limit.
 pub fn available_in(accounts: Accounts, id: Str, now: Moment) -> Cents? {
-  claim (result is not none) == (accounts.row(id)?.is_closed == false)
+  claim (result is none) == (accounts.row(id) is none or is_closed(accounts, id))
   claim if accounts.row(id) is some(account) and not account.is_closed {
     result is some(left) and left == account.limit - account.at(now).debits.values().sum()
   }
 
   (try find_open(accounts, id)).at(now).available()
+}
+
+// Whether every item for a closed account is rejected, as for one that has no limit.
+spec fn rejects_closed(outcomes: [Outcome], accounts: Accounts) -> Bool {
+  every outcome in outcomes {
+    if is_closed(accounts, outcome.item.account) { outcome.rejection == :unknown_account }
+  }
+}
+
+// Whether a closed account's row has no accepted item, even one for zero cents, and no limit.
+pub spec fn is_empty_if_closed(row: AccountSummary, accounts: Accounts) -> Bool {
+  not is_closed(accounts, row.account) or (row.totals.accepted_count == 0 and row.standing is none)
 }
 
 // Returns what would become of each item, without debiting anything.
@@ -67,6 +81,8 @@ pub fn decide(accounts: Accounts, items: [Item], now: Moment) -> List<Outcome> {
   claim every id: Text {
     accepted_cents(result, id) <= (available_in(accounts, id, now) else 0)
   }
+
+  claim rejects_closed(result, accounts)
 
   var available = Map<Text, Cents>()
   for done, item in items {
@@ -92,6 +108,8 @@ pub fn debit_accepted(
     accepted_cents(outcomes, id) <= (available_in(accounts, id, now) else 0)
   }
 
+  proved require rejects_closed(outcomes, accounts)
+
   // Each account loses exactly what was accepted for it.
   claim every id: Text {
     is_debited((old accounts).row(id), accounts.row(id), accepted_cents(outcomes, id), now)
@@ -106,6 +124,7 @@ pub fn debit_accepted(
   }
 
   claim every row in result { adds_up(row.totals, outcomes, row.account) }
+  claim every row in result { is_empty_if_closed(row, old accounts) }
   claim has_each_account_once(result, outcomes)
 
   by_account = screening.totals_by_account(outcomes)
@@ -143,6 +162,7 @@ pub fn debit_accepted(
     }
 
     invariant every row in summaries { adds_up(row.totals, outcomes, row.account) }
+    invariant every row in summaries { is_empty_if_closed(row, old accounts) }
 
     standing = debit(edit accounts, id, totals.accepted_cents, now)
     summaries.push(AccountSummary { account: id, standing, totals })
@@ -157,6 +177,8 @@ pub spec fn is_debited(before: Account?, after: Account?, amount: Int, now: Mome
   if identical(before, after) and amount == 0 { return true }
   before is some(was)
     and after is some(account)
+    and not was.is_closed
+    and not account.is_closed
     and account.limit == was.limit
     and account.as_of == max(was.as_of, now)
     and account.used() == was.at(now).used() + amount
@@ -172,7 +194,8 @@ fn debit(edit accounts: Accounts, id: Str, amount: Cents, now: Moment) -> Standi
   proved require amount <= (available_in(accounts, id, now) else 0)
   claim accounts.differs_only_at(old accounts, id)
   claim is_debited((old accounts).row(id), accounts.row(id), amount, now)
-  claim if amount > 0 { result?.as_of == accounts.row(id)?.as_of }
+  claim result?.as_of == if is_closed(old accounts, id) { none } else { accounts.row(id)?.as_of }
+  claim if is_closed(old accounts, id) { result is none }
 
   var account = (try find_open(accounts, id)).at(now)
   standing = Standing { limit: account.limit, used: account.used(), as_of: account.as_of }
@@ -202,6 +225,7 @@ pub spec fn is_released(before: Account?, after: Account?, debit: Debit?, now: M
   before is some(was)
     and after is some(account)
     and account.limit == was.limit
+    and account.is_closed == was.is_closed
     and window.is_step(was, account, moved, moved.cents, now)
 }
 
@@ -211,6 +235,7 @@ pub spec fn is_withdrawn(before: Account?, after: Account?, debit: Debit?) -> Bo
   before is some(was)
     and after is some(account)
     and account.limit == was.limit
+    and account.is_closed == was.is_closed
     and window.is_step(was, account, taken, 0, was.as_of)
 }
 

@@ -106,6 +106,17 @@ pub State is saved_state.Stored {
       proved require every id: Text {
         if is_decided(before, after, id) { debits_match_decision(before, after, id, tx.now) }
       }
+
+      proved require every id: Text { accepts_nothing_if_closed(before, after, id) }
+
+      // A change that closes an account, or opens it again, changes no other account and no batch.
+      proved require every id: Text {
+        if ledger.is_closed(accounts, id) != ledger.is_closed(before.accounts, id) {
+          accounts.differs_only_at(before.accounts, id)
+            and identical(batches, before.batches)
+            and identical(summaries, before.summaries)
+        }
+      }
     }
 
     records_stay = batches.all_changes(before.batches, (_, old_batch, new_batch) => {
@@ -180,6 +191,12 @@ spec fn has_dated_debits(before: State, after: State, batch_id: Str) -> Bool {
   before.summaries.row(batch_id) is not none or every id: Text {
     ledger.is_dated(debit_in(rows, id), accepted_in_summary(rows, id), after.accounts.row(id))
   }
+}
+
+spec fn accepts_nothing_if_closed(before: State, after: State, batch_id: Str) -> Bool {
+  rows = after.summaries.row(batch_id) else return true
+  before.summaries.row(batch_id) is not none
+    or every row in rows { ledger.is_empty_if_closed(row, before.accounts) }
 }
 
 spec fn is_decided(before: State, after: State, batch_id: Str) -> Bool {
