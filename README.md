@@ -42,8 +42,9 @@ Release the batch, and download the other two items:
 
 | Route | What it does |
 |-|-|
-| `PUT /accounts/:id` | Sets `limit_cents`, and opens the account if it's new. 409 `limit_too_low` if the last seven days have used more |
+| `PUT /accounts/:id` | Sets `limit_cents`, and opens the account if it's new or closed. 409 `limit_too_low` if the last seven days have used more |
 | `GET /accounts/:id` | Shows the limit, and how much of it is used and available |
+| `DELETE /accounts/:id` | Closes the account at once, and answers 204. 404 if it was never opened, or is closed already |
 | `POST /batches` | Screens the file in the body, and answers 201 with its record |
 | `GET /batches` | Lists the records, newest first. Pass a page's `next` as `?from=`, and its size as `?limit=` (1 to 200). `?status=held`, or another status, lists only those |
 | `GET /batches/:id` | Shows a record: the client, number, operator, time and totals, and `status`, `decided_by`, `decided_at` and `reason` |
@@ -72,6 +73,12 @@ Any operator may decide any batch. A decision is final, and repeating it gets 20
 
 Batches from before there were decisions were released by hand. They show as `released`, with the other three fields null, their debits end 168 hours after their screening, and asking for their release file gets 404. An earlier build won't start on data that this one has added a batch to, so back it up before you upgrade.
 
+## A closed account
+
+A closed account is treated as one that has no limit. Showing it gets 404, each item that's screened for it gets `AC01`, and its row in that batch's summary has the three limit columns empty. Earlier batches stay as they were, and can still be released or withdrawn, so to turn away a held batch's items for it, withdraw the batch and upload it again.
+
+Setting a limit opens it again. Its debits of the last seven days still count then, so a limit below them gets 409 `limit_too_low`, and it stays closed. An earlier build won't start on data in which an account has been closed.
+
 ## The layout
 
 A batch is a header, up to 99,999 items and a trailer. Lines are ASCII, have exactly these widths, and end in LF or CR LF.
@@ -84,29 +91,31 @@ A batch is a header, up to 99,999 items and a trailer. Lines are ASCII, have exa
 
 Numbers are digits, padded with zeros on the left. A client, a reference or an account is capitals, digits and hyphens, padded with spaces on the right. No two items in a batch may have the same reference.
 
-A return file has the batch's header with `R` for `H`, each rejected item with `X` for `D` and a reason code after it, and a trailer for those items. `AM14` means that the item would breach the limit, and `AC01` that the account has no limit.
+A return file has the batch's header with `R` for `H`, each rejected item with `X` for `D` and a reason code after it, and a trailer for those items. `AM14` means that the item would breach the limit, and `AC01` that the account is closed or has no limit.
 
 A release file has the layout of a batch: the header, the accepted items in file order, and a trailer for those. Its lines end in LF, and it has no byte order mark.
 
 ## Size
 
-In our runs, a batch of 99,999 items for as many accounts took 0.6 s, and about 2.2 s when those accounts had had 120 such batches that week. The 129th was refused with 413, with nothing applied, and by then the data took 11 GB of disk and a restart took about 80 s. Releasing or withdrawing one took 0.3 s at first, and 1.5 s by then. Less memory brings that point nearer: with `STET_MEMORY=600M`, the 56th batch for 30,000 accounts got 507. Nothing is ever deleted. Files are on disk, including a release file for every batch, which is written when it's screened. But accounts, records and summaries are in memory, which grew by about 26 MB for each of those batches. A return file and a release file are kept in memory too, at up to 54 bytes an item, if another batch, a decision, a new limit or a debit's end changed them while their batch was being uploaded.
+In our runs, a batch of 99,999 items for as many accounts took 0.6 s, and about 2.2 s when those accounts had had 120 such batches that week. The 129th was refused with 413, with nothing applied, and by then the data took 11 GB of disk and a restart took about 80 s. Releasing or withdrawing one took 0.3 s at first, and 1.5 s by then. Less memory brings that point nearer: with `STET_MEMORY=600M`, the 56th batch for 30,000 accounts got 507. Nothing is ever deleted. Files are on disk, including a release file for every batch, which is written when it's screened. But accounts, records and summaries are in memory, which grew by about 26 MB for each of those batches. A return file and a release file are kept in memory too, at up to 54 bytes an item, if another batch, a decision, a new limit, a closing or a debit's end changed them while their batch was being uploaded.
 
 ## What's proved, and what's tested
 
 The proofs take the store's word for what it holds, and the machine's clock for the time.
 
 Proved of every route, including any that's added later (src/state.stet):
-- A change that decides no batch debits an account by just what the summaries saved in it say was accepted, and those summaries have each debit's date. It leaves every debit on record until it's 168 hours old. No account is ever removed.
+- A change that decides no batch debits an account by just what the summaries saved in it say was accepted, and those summaries have each debit's date. It leaves every debit on record until it's 168 hours old. No account is ever removed from the data, even once it's closed.
 - A change that decides a batch takes off just the debits in that batch's summary, and a release puts them back at the time of the release. It changes no other debit that still counts, no limit and no other batch.
-- So, across all batches, what was released for an account in any seven days is within the limit that it has when they end. So is what was accepted in them and hasn't been withdrawn by then (src/window.stet). **That's by the machine's clock, and only for days that end no earlier than any time at which it has already dated a change.** A clock that runs ahead breaks it in real time, as NOTES.md describes. A batch that was released by hand is covered only from its screening.
+- So, across all batches, what was released for an account in any seven days is within the limit that it has when they end, or its last one if it's closed then. So is what was accepted in them and hasn't been withdrawn by then (src/window.stet). **That's by the machine's clock, and only for days that end no earlier than any time at which it has already dated a change.** A clock that runs ahead breaks it in real time, as NOTES.md describes. A batch that was released by hand is covered only from its screening.
+- A new batch's summary has no accepted item and no limit for a closed account.
+- A change that closes an account, or opens it again, changes no other account, no batch and no summary. So no upload or decision opens or closes one.
 - A batch's record has the operator and the time of the change that saved it. It's saved undecided, together with its summary, and neither is ever removed or altered, but for the decision.
 - A batch is decided at most once, so it's never both released and withdrawn. The decision has the operator and the time of its change, and is never a release 168 hours or more after the screening.
 - Every route but `GET /healthz` needs a credential. Checking the token is only tested.
 
 Proved of an upload:
 - A file is read as a batch exactly if its lines follow the layout, the count and total in its trailer's columns equal its items', and their references differ. The batch then has just what the columns say. The upload stores nothing until that reading has succeeded. Which error a bad file gets is only tested.
-- An item is accepted exactly if it fits in what its account has left after earlier batches and the accepted items before it. Any other gets the right reason.
+- An item is accepted exactly if it fits in what its account has left after earlier batches and the accepted items before it. Any other gets the right reason. Every item for a closed account is rejected as having no limit, even one for zero cents.
 - Every byte of the return file's text is right: the header, a line for each rejected item in file order and for no other, and their count and total. No two lines have the same reference.
 - Every byte of the release file's text is right too, with a line for each accepted item. So each item is in exactly one of the two files.
 - The step that saves a new batch screens it against the accounts as they are in that change, and the debits, totals, return file and release file that it saves come from that. It never turns a new batch away, and an upload takes just one try, though the store can still refuse it for lack of room or time. That the files on disk have the upload and those two texts, each in its place, is only tested.
@@ -115,8 +124,8 @@ Proved of an upload:
 
 Proved of the step that decides a batch: a repeat succeeds and changes nothing, and the opposite decision is refused. An undecided batch's withdrawal is never refused, and records its reason. Its release is only refused if it has expired, or one of its debits has ended. The store can still refuse either for lack of room or time. The step panics if a debit that should be on record isn't, and that this never happens is only tested.
 
-Proved of setting a limit: it's refused exactly if the last seven days have used more. It takes no debit off the record unless it's below their sum, and then only those that have ended. That the route passes on the limit that was asked for is only tested.
+Proved of setting a limit: it's refused exactly if the last seven days have used more, and otherwise leaves the account open. It takes no debit off the record unless it's below their sum, and then only those that have ended. That the route passes on the limit that was asked for is only tested.
 
 Checked at run time as well, on every change: that no account is removed, the rules on records, decisions and summaries, and that no two batches that aren't withdrawn share a client's number.
 
-Only tested: the replies and downloads, including the status that's shown and that only a released batch gives out its release file, a summary's limit and used columns and its CSV, uploads and decisions that race, a clock that's moved, data from before there were decisions, and that a batch or a decision is saved whole or not at all through a crash or a bad disk. So is that a stranger learns nothing of a batch, and that no token is logged or saved. Weeks of random limits, batches, decisions and power cuts are compared with a model that forgets nothing, and the largest batch is screened, released and withdrawn by the built server.
+Only tested: the replies and downloads, including the status that's shown and that only a released batch gives out its release file, a summary's limit and used columns and its CSV, that `DELETE` closes the account that it names, uploads, decisions and closings that race, a clock that's moved, data from before there were decisions or closings, and that a batch, a decision or a closing is saved whole or not at all through a crash or a bad disk. So is that a stranger learns nothing of a batch, and that no token is logged or saved. Weeks of random limits, closings, batches, decisions and power cuts are compared with a model that forgets nothing, and the largest batch is screened, released and withdrawn by the built server, which then closes all of its accounts.
