@@ -101,31 +101,57 @@ In our runs, a batch of 99,999 items for as many accounts took 0.6 s, and about 
 
 ## What's proved, and what's tested
 
-The proofs take the store's word for what it holds, and the machine's clock for the time.
+The proofs take the store's word for what it holds, and the machine's clock for the time. They don't promise that a request gets through: it can still be refused for lack of room or time, and that none panics is only tested.
 
-Proved of every route, including any that's added later (src/state.stet):
-- A change that decides no batch debits an account by just what the summaries saved in it say was accepted, and those summaries have each debit's date. It leaves every debit on record until it's 168 hours old. No account is ever removed from the data, even once it's closed.
-- A change that decides a batch takes off just the debits in that batch's summary, and a release puts them back at the time of the release. It changes no other debit that still counts, no limit and no other batch.
-- So, across all batches, what was released for an account in any seven days is within the limit that it has when they end, or its last one if it's closed then. So is what was accepted in them and hasn't been withdrawn by then (src/window.stet). **That's by the machine's clock, and only for days that end no earlier than any time at which it has already dated a change.** A clock that runs ahead breaks it in real time, as NOTES.md describes. A batch that was released by hand is covered only from its screening.
-- A new batch's summary has no accepted item and no limit for a closed account.
-- A change that closes an account, or opens it again, changes no other account, no batch and no summary. So no upload or decision opens or closes one.
-- A batch's record has the operator and the time of the change that saved it. It's saved undecided, together with its summary, and neither is ever removed or altered, but for the decision.
-- A batch is decided at most once, so it's never both released and withdrawn. The decision has the operator and the time of its change, and is never a release 168 hours or more after the screening.
-- Every route but `GET /healthz` needs a credential. Checking the token is only tested.
+### Proved of every route
 
-Proved of an upload:
-- A file is read as a batch exactly if its lines follow the layout, the count and total in its trailer's columns equal its items', and their references differ. The batch then has just what the columns say. The upload stores nothing until that reading has succeeded. Which error a bad file gets is only tested.
-- An item is accepted exactly if it fits in what its account has left after earlier batches and the accepted items before it. Any other gets the right reason. Every item for a closed account is rejected as having no limit, even one for zero cents.
-- Every byte of the return file's text is right: the header, a line for each rejected item in file order and for no other, and their count and total. No two lines have the same reference.
-- Every byte of the release file's text is right too, with a line for each accepted item. So each item is in exactly one of the two files.
-- The step that saves a new batch screens it against the accounts as they are in that change, and the debits, totals, return file and release file that it saves come from that. It never turns a new batch away, and an upload takes just one try, though the store can still refuse it for lack of room or time. That the files on disk have the upload and those two texts, each in its place, is only tested.
-- Its summary has one row for each account in the batch, and no other.
-- That step changes nothing if the client's number belongs to a batch that isn't withdrawn, and only reports a repeat for a file with the same hash.
+These also cover any route that's added later (src/state.stet).
 
-Proved of the step that decides a batch: a repeat succeeds and changes nothing, and the opposite decision is refused. An undecided batch's withdrawal is never refused, and records its reason. Its release is only refused if it has expired, or one of its debits has ended. The store can still refuse either for lack of room or time. The step panics if a debit that should be on record isn't, and that this never happens is only tested.
+- **The seven-day rule.** What's released for an account in any seven days is within its limit. So is what's accepted in them, leaving out withdrawn batches. The limit is the one that it has when those days end, or its last one if it's closed. A batch that was released by hand counts only from its screening.
+  - **This needs a clock that has never run ahead.** NOTES.md says what goes wrong otherwise.
+  - It's proved in two halves: the next two rules, and that such changes keep every week within the limit (src/window.stet). That the halves fit together was checked by reading.
+- An account is debited by exactly what a new batch's summary says was accepted for it. The debit stays for 168 hours, unless that batch is decided.
+- A withdrawal ends its own batch's debits, and a release starts their 168 hours again. Neither changes a limit, another batch, or any other debit that still counts.
+- A new batch's summary shows no accepted item and no limit for a closed account.
+- Closing an account, or opening it again, changes no other account and no batch. No upload or decision closes or reopens one.
+- No account is ever removed from the data, even once it's closed.
+- A batch's record says who saved it, and when. It starts as held, and is saved together with its summary. Neither is ever removed or altered, but for the decision.
+- A batch is decided at most once, so it's never both released and withdrawn. The record says who decided it, and when. It's never released 168 hours or more after its screening.
+- Every route but `GET /healthz` needs a token. Checking that token is only tested.
 
-Proved of setting a limit: it's refused exactly if the last seven days have used more, and otherwise leaves the account open. It takes no debit off the record unless it's below their sum, and then only those that have ended. That the route passes on the limit that was asked for is only tested.
+Every change is also checked at run time against three of these: that no account is removed, and the rules on a batch's record and on deciding it once. The same check keeps a client's number to one batch that isn't withdrawn.
 
-Checked at run time as well, on every change: that no account is removed, the rules on records, decisions and summaries, and that no two batches that aren't withdrawn share a client's number.
+### Proved of each step
 
-Only tested: the replies and downloads, including the status that's shown and that only a released batch gives out its release file, a summary's limit and used columns and its CSV, that `DELETE` closes the account that it names, uploads, decisions and closings that race, a clock that's moved, data from before there were decisions or closings, and that a batch, a decision or a closing is saved whole or not at all through a crash or a bad disk. So is that a stranger learns nothing of a batch, and that no token is logged or saved. Weeks of random limits, closings, batches, decisions and power cuts are compared with a model that forgets nothing, and the largest batch is screened, released and withdrawn by the built server, which then closes all of its accounts.
+These are proved of the steps that read a file, save a batch, decide one and work out a new limit. **That each route runs the right step with what it was sent, and refuses nothing else, is only tested.**
+
+Reading a file:
+- A file is read as a batch exactly if its lines follow the layout, its trailer's count and total match its items, and their references differ. The batch then has just what the columns say. Which characters and line endings are allowed, and which error a bad file gets, are only tested.
+- An upload stores nothing until its file has been read as a batch.
+
+Saving a batch:
+- A batch whose number is free is always saved, at the first try. It's screened against the accounts as they are at that moment, and its debits, totals and files all come from that one screening.
+- An item is accepted exactly if it fits in what its account has left, after earlier batches and the accepted items before it. Any other gets the right reason. Every item for a closed account is rejected as having no limit, even one for zero cents.
+- The return file's text is right in every byte: the header, a line for each rejected item in file order, and their count and total. The same goes for the release file and the accepted items. So each item is in exactly one of the two, once. That the files on disk hold those texts and the upload is only tested.
+- The summary has one row for each account in the batch, with the right counts and cents, and no other row.
+- If the number belongs to a batch that isn't withdrawn, nothing changes, and a file with another hash is refused. That the very same file gets its first record back is only tested.
+
+Deciding a batch:
+- Repeating a decision succeeds and changes nothing. The opposite decision is refused.
+- An undecided batch can always be withdrawn, and the reason is recorded.
+- An undecided batch can be released, unless it has expired or one of its debits has already ended.
+
+Setting a limit:
+- A limit is refused exactly if the last seven days have used more. Otherwise the account has that limit and is open. That the route then saves it is only tested.
+- A new limit never ends a debit that still counts.
+
+### Only tested
+
+- The replies and downloads. That includes the status that's shown, a summary's three limit columns and its CSV, and that only a released batch gives out its release file.
+- That `DELETE` closes the account that it names.
+- Uploads, decisions and closings that race, and a clock that's moved.
+- That a batch, a decision or a closing is saved whole or not at all, through a crash or a bad disk.
+- Data from before there were decisions or closings.
+- That a stranger learns nothing of a batch, and that no token is logged or saved.
+
+Weeks of random limits, closings, batches, decisions and power cuts are compared with a model that forgets nothing. The built server screens, releases and withdraws the largest batch, and then closes all of its accounts.
