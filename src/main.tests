@@ -1004,6 +1004,77 @@ test "whatever fails, a closing that was answered is saved, and no debit is lost
   })
 }
 
+// A wrong file, the one that corrects it, and the client's next.
+fn wrong_file() -> Text { batch_file(1, [("A-1", 7_000)]) }
+fn corrected_file() -> Text { batch_file(1, [("A-1", 700)]) }
+fn next_file() -> Text { batch_file(2, [("A-1", 1)]) }
+
+fn with_key(client: TestClient, key: Str) -> TestClient {
+  client.with_header("idempotency-key", key)
+}
+
+fn post_with_key(file: Str, key: Str, by: TestClient = ann()) -> Reply {
+  with_key(by, key).post("/batches", file, :text)
+}
+
+fn is_repeat_of(reply: Reply, record: Reply) -> Bool {
+  reply.status() == 200 and reply.body == record.body
+}
+
+fn batch_count() -> Int { ann().get("/batches").int_at("batches.size") }
+
+test "a late retry with its key doesn't bring back a withdrawn batch" {
+  with_limits(() => {
+    first = post_with_key(wrong_file(), "k1")
+    withdrawn = withdraw(first)
+    expect first.status() == 201 and withdrawn.text_at("status") == "withdrawn"
+
+    power_loss()
+    start([])
+    expect is_repeat_of(post_with_key(wrong_file(), "k1"), withdrawn)
+    expect used("A-1") == 0 and batch_count() == 1
+    expect post_with_key(corrected_file(), "k2").status() == 201
+    expect is_repeat_of(post_with_key(wrong_file(), "k1"), withdrawn) and used("A-1") == 700
+  })
+}
+
+test "an operator's key is for one file, and another operator may use the same key" {
+  with_limits(() => {
+    expect post_with_key(wrong_file(), "k1").status() == 201
+    expect is_conflict(post_with_key(next_file(), "k1"), "key_reused") and used("A-1") == 7_000
+    expect is_conflict(post_with_key(corrected_file(), "k1"), "key_reused")
+    expect post_with_key("nonsense", "k1").status() == 422
+    expect post_with_key(next_file(), "k1", by: bo()).status() == 201 and used("A-1") == 7_001
+    expect is_conflict(post_with_key(next_file(), "k1"), "key_reused")
+  })
+}
+
+test "a refused upload uses up no key, and a withdrawn file is new under a new key or none" {
+  with_limits(() => {
+    refusal = post_with_key(wrong_file().replace("T00001", "T00002"), "k1")
+    expect refusal.status() == 422 and refusal.text_at("error") == "count_mismatch"
+    first = post_with_key(wrong_file(), "k1")
+    expect is_conflict(post_with_key(corrected_file(), "k2"), "number_used")
+    _ = withdraw(first)
+    second = post_with_key(wrong_file(), "k2")
+    _ = withdraw(second)
+    third = post_file(wrong_file())
+
+    batches = [first, second, third]
+    expect batches.all(batch => batch.status() == 201) and used("A-1") == 7_000
+    expect Set.of(batches.map(batch => batch.text_at("id"))).size == 3
+  })
+}
+
+test "a key is kept even if its upload was a repeat" {
+  with_limits(() => {
+    first = post_file(wrong_file())
+    expect first.status() == 201 and is_repeat_of(post_with_key(wrong_file(), "k1"), first)
+    withdrawn = withdraw(first)
+    expect is_repeat_of(post_with_key(wrong_file(), "k1"), withdrawn) and used("A-1") == 0
+  })
+}
+
 // What the last build without decisions saved, once it had been given those limits and P.
 const old_data = embed "../test/old_data/"
 const old_batch = "/batches/06647ab33791593264723b46e6c6a28f"
