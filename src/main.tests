@@ -4,7 +4,7 @@ import json
 import tasks
 import server/scenarios {
   Reply, TestClient, anonymous, as_user, checkpoint, count_files_containing, move_clock, power_loss,
-  set_disk_fault, start, wait,
+  served_routes, set_disk_fault, start, stored_rows, wait,
 }
 import server/two_worlds
 import ./layout
@@ -1132,12 +1132,24 @@ type Small = Int where 0 <= it <= 9
 type Days = Int where 1 <= it <= 7
 type Debits = List<(Holder, Small)> where it.size <= 4
 
+// Who sends a file again, and with what key. Both operators have a key k1.
+table Sender  | key: Str? {
+  no_key      | none
+  anns_first  | "k1"
+  anns_second | "k2"
+  bos_first   | "k1"
+}
+
+fn Sender.client(self) -> TestClient {
+  with_key(if self is :bos_first { bo() } else { ann() }, @key else return ann())
+}
+
 // A decision or a resend is for the batch that many back from the newest, counting round.
 type Action =
   | limit(Holder, Small)
   | close(Holder)
   | upload(Debits)
-  | resend(Small)
+  | resend(Small, Sender)
   | release(Small)
   | withdraw(Small)
   | pass(Days)
@@ -1156,7 +1168,13 @@ data ModelBatch {
   release_day: Int? = none,
 }
 
-type Model { day: Int = 0, limits: Map<Holder, Int> = Map(), batches: List<ModelBatch> = [] }
+// `keys` has the index of the batch that each sender's key was first answered with.
+type Model {
+  day: Int = 0,
+  limits: Map<Holder, Int> = Map(),
+  batches: List<ModelBatch> = [],
+  keys: Map<Sender, Size> = Map(),
+}
 
 fn cents_for(holder: Holder, accepted: [(Holder, Int)]) -> Int {
   accepted.filter(it => it.0 == holder).sum(it => it.1)
@@ -1176,10 +1194,21 @@ fn Model.status(self, batch: ModelBatch) -> Text {
 fn Model.pick(self, back: Small) -> Size { @batches.size - 1 - back % @batches.size }
 
 // Each of these three takes its step in the model and on the server, and compares them.
-fn Model.upload(edit self, number: Int, debits: Debits) {
-  reply = post_batch(number, debits.map(((holder, cents)) => (holder.id, Int(cents))))
-  if @batches.first_where(it => it.number == number and it.decision != "withdrawn") is some(first) {
-    expect reply.status() == 200 and reply.text_at("id") == first.reply.text_at("id")
+// - In the model, files that have the same number are the same file.
+fn Model.upload(edit self, number: Int, debits: Debits, sender: Sender) {
+  file = batch_file(number, debits.map(((holder, cents)) => (holder.id, Int(cents))))
+  reply = sender.client().post("/batches", file, :text)
+  earlier = @keys.get(sender)
+    else @batches.find_where(it => it.number == number and it.decision != "withdrawn")
+  if sender.key is not none { @keys[sender] = earlier else @batches.size }
+  if earlier is some(index) {
+    first = @batches[index]
+    if first.number == number {
+      expect is_repeat_of(reply, record_of(first.reply))
+    } else {
+      expect is_conflict(reply, "key_reused")
+    }
+
     return
   }
 
@@ -1231,8 +1260,8 @@ test "limits, closings, batches, decisions and power cuts over several weeks agr
   with_server(() => {
     var model = Model {}
 
-    // A starts with a limit and a batch, so that most runs have debits to remember.
-    start_up: List<Action> = [:limit(:first, 9), :upload([(:first, 2)])]
+    // A starts with a limit and a batch, so that most runs have debits and a key to remember.
+    start_up: List<Action> = [:limit(:first, 9), :upload([(:first, 2)]), :resend(0, :anns_first)]
     for number, action in start_up + actions {
       match action {
         :limit(holder, cents) => {
@@ -1244,10 +1273,10 @@ test "limits, closings, batches, decisions and power cuts over several weeks agr
           had_limit = model.limits.swap_remove(holder) is not none
           expect close(holder.id).status() == if had_limit { 204 } else { 404 }
         }
-        :upload(debits) => model.upload(number, debits)
-        :resend(back) => {
+        :upload(debits) => model.upload(number, debits, :no_key)
+        :resend(back, sender) => {
           earlier = model.batches[model.pick(back)]
-          model.upload(earlier.number, earlier.debits)
+          model.upload(earlier.number, earlier.debits, sender)
         }
         :release(back) => model.release(model.pick(back))
         :withdraw(back) => model.withdraw(model.pick(back))
@@ -1261,6 +1290,12 @@ test "limits, closings, batches, decisions and power cuts over several weeks agr
         }
       }
 
+      // Every upload that had a key is retried after every step.
+      for sender, index in copy model.keys {
+        keyed = model.batches[index]
+        model.upload(keyed.number, keyed.debits, sender)
+      }
+
       for holder in Holder.all { expect is_hidden(holder.id) == not model.limits.has(holder) }
       for holder, limit in model.limits {
         account = ann().get("/accounts/{holder.id}")
@@ -1269,9 +1304,75 @@ test "limits, closings, batches, decisions and power cuts over several weeks agr
       }
 
       records = ann().get("/batches")
+      expect records.int_at("batches.size") == model.batches.size
       for index, batch in model.batches.reversed() {
         expect records.text_at("batches.{index}.status") == model.status(batch)
       }
+    }
+  })
+}
+
+// The tests below are about every route that writes.
+table Write | method: Str | route: Str {
+  limit     | "PUT"       | "/accounts/:id"
+  close     | "DELETE"    | "/accounts/:id"
+  upload    | "POST"      | "/batches"
+  release   | "POST"      | "/batches/:id/release"
+  withdraw  | "POST"      | "/batches/:id/withdraw"
+}
+
+test "every route that writes is a Write" {
+  with_server(() => {
+    expect Set.of(served_routes().filter(it => it.0 != "GET").map(it => "{it.0} {it.1}"))
+      == Set.of(Write.all.map(it => "{it.method} {it.route}"))
+  })
+}
+
+// Each kind of write comes in three forms, so that it's often repeated, and often undone.
+type Form = Int where 0 <= it <= 2
+type Writes = List<(Write, Form)> where it.size <= 10
+
+data Sent { method: Text, path: Text, body: Text }
+
+// It's for A-1, or for the newest batch. Two of the three files have the same number.
+fn Write.request(self, form: Form) -> Sent {
+  id = match self {
+    :limit | :close | :upload => "A-1"
+    :release | :withdraw => ann().get("/batches").text_at("batches.0.id")
+  }
+
+  body = match self {
+    :limit => json.object().put("limit_cents", 10 + form).finish()
+    :upload => batch_file(form / 2, [("A-1", 1 + form)])
+    :withdraw => `{"reason":"wrong file"}`
+    :close | :release => ""
+  }
+
+  Sent { method: @method, path: @route.replace(":id", id), body }
+}
+
+fn Sent.send(self, by: TestClient) -> Reply { by.call(@method, @path, @body) }
+
+test "whatever was done meanwhile, a write that's retried with its key changes nothing" (
+  writes: Writes,
+) {
+  set_time_limit(120s)
+  with_limits(() => {
+    var done = List<(Sent, TestClient)>()
+    start_up: Writes = [(:upload, 0)]
+    for index, (write, form) in start_up + writes {
+      sent = write.request(form)
+      client = with_key(ann(), "k{index}")
+      if sent.send(client).status() < 300 { done.push((sent, client)) }
+    }
+
+    move_clock(23h)
+    power_loss()
+    start([])
+    before = stored_rows()
+    for (sent, client) in done {
+      expect sent.send(client).status() is 200 | 204
+      expect stored_rows() == before
     }
   })
 }
