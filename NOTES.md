@@ -17,6 +17,7 @@ The seven that the owner has decided are at the end.
 9. A client's number belongs to at most one batch that isn't withdrawn.
 10. No item that's screened while its account is closed is accepted, even one for zero cents. Only setting a limit opens the account again.
 11. Closing an account changes no other account, and no batch.
+12. A retried upload never makes a second batch, whatever was decided meanwhile. Once an operator's upload with a key has got 200 or 201, that key belongs to that batch for good. It's saved together with a new batch, or not at all.
 
 ## Other rules
 - A rejected item uses none of the limit, so a smaller item after it can still be accepted.
@@ -27,6 +28,8 @@ The seven that the owner has decided are at the end.
 - Batches that arrive together are screened one after another, in any order, and none has to wait for its accounts to stop changing.
 - A batch that arrives during a closing is screened wholly before it or wholly after it.
 - A closed account's debits end, and are moved by a release or ended by a withdrawal, just as an open one's are. That shows if it's opened again.
+- An upload's file is checked first, then its key, and then its number. So a bad file gets its 422 whatever its key, and `key_reused` comes before `number_used`.
+- Keys are compared byte for byte, and may be as long as the headers allow.
 - A batch may have no items, and an item may be for zero cents.
 - A byte order mark at the start of a file is ignored, and the trailer needs no line ending. Nothing may follow it: with even a blank line there, the file is refused, and the error says that the trailer's line should have an item.
 - Raising a limit, or opening an account again, doesn't bring back an item that was rejected. The client sends it again in a new batch.

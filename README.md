@@ -58,7 +58,11 @@ Release the batch, and download the other two items:
 
 A bad file gets 422, with the error `malformed`, `count_mismatch`, `total_mismatch` or `repeated_reference`, and nothing of it is kept. One over 6 MB gets 413.
 
-A batch is known by its client and number. The very same file gets 200 and the first record, so it's safe to send it again. Another file with that client and number gets 409 `number_used`. Only a withdrawal frees the number, and the next file with it is then a new batch, even if it's the same file.
+A batch is known by its client and number. The very same file gets 200 and the first record, so it's safe to send it again. Another file with that client and number gets 409 `number_used`. Only a withdrawal frees the number, and the next file with it is then a new batch, even if it's the same file, unless it comes with a key that's been used.
+
+**Send each upload with an `Idempotency-Key` header of its own, and retry with the same one,** so that a late retry can't bring back a withdrawn batch. Once an upload with a key has got 200 or 201, the same file with that key gets 200 and that batch's record as it now stands, and nothing is applied. Another good file with that key gets 409 `key_reused`. A refused upload uses up no key, and a key that's empty or sent twice gets 400 `odd_key`.
+
+Each operator has their own keys. **An upload's key never expires,** and outlasts a restart. The other routes' keys last 24 hours, and aren't compared with uploads' keys. An earlier build kept no upload's key, and won't start on data that has one.
 
 ## A batch's status
 
@@ -115,11 +119,12 @@ These also cover any route that's added later (src/state.stet).
 - A new batch's summary shows no accepted item and no limit for a closed account.
 - Closing an account, or opening it again, changes no other account and no batch. No upload or decision closes or reopens one.
 - No account is ever removed from the data, even once it's closed.
+- An upload's key is saved only under the operator who made the change, and for a batch that's stored. It's never removed, or given to another batch.
 - A batch's record says who saved it, and when. It starts as held, and is saved together with its summary. Neither is ever removed or altered, but for the decision.
 - A batch is decided at most once, so it's never both released and withdrawn. The record says who decided it, and when. It's never released 168 hours or more after its screening.
 - Every route but `GET /healthz` needs a token. Checking that token is only tested.
 
-Every change is also checked at run time against three of these: that no account is removed, and the rules on a batch's record and on deciding it once. The same check keeps a client's number to one batch that isn't withdrawn.
+Every change is also checked at run time against four of these: that no account is removed, and the rules on keys, on a batch's record and on deciding it once. The same check keeps a client's number to one batch that isn't withdrawn.
 
 ### Proved of each step
 
@@ -130,11 +135,12 @@ Reading a file:
 - An upload stores nothing until its file has been read as a batch.
 
 Saving a batch:
-- A batch whose number is free is always saved, at the first try. It's screened against the accounts as they are at that moment, and its debits, totals and files all come from that one screening.
+- An upload's key is saved with the batch that it's answered with. A key that's been used never makes another batch: a file with the same hash gets that batch's record as it stands, and any other is refused. A refusal saves nothing, not even the key. Reading the key from the request is only tested.
+- A batch whose number is free, and whose key is new if it has one, is always saved, at the first try. It's screened against the accounts as they are at that moment, and its debits, totals and files all come from that one screening.
 - An item is accepted exactly if it fits in what its account has left, after earlier batches and the accepted items before it. Any other gets the right reason. Every item for a closed account is rejected as having no limit, even one for zero cents.
 - The return file's text is right in every byte: the header, a line for each rejected item in file order, and their count and total. The same goes for the release file and the accepted items. So each item is in exactly one of the two, once. That the files on disk hold those texts and the upload is only tested.
 - The summary has one row for each account in the batch, with the right counts and cents, and no other row.
-- If the number belongs to a batch that isn't withdrawn, nothing changes, and a file with another hash is refused. That the very same file gets its first record back is only tested.
+- If the number belongs to a batch that isn't withdrawn, nothing is saved but a new key, and a file is never answered with the record of one that has another hash. That the very same file gets its first record back without a key is only tested.
 
 Deciding a batch:
 - Repeating a decision succeeds and changes nothing. The opposite decision is refused.
@@ -154,4 +160,4 @@ Setting a limit:
 - Data from before there were decisions or closings.
 - That a stranger learns nothing of a batch, and that no token is logged or saved.
 
-Weeks of random limits, closings, batches, decisions and power cuts are compared with a model that forgets nothing. The built server screens, releases and withdraws the largest batch, and then closes all of its accounts.
+Weeks of random limits, closings, batches, retries, decisions and power cuts are compared with a model that forgets nothing. Random writes to every route are retried with their keys. The built server screens, releases and withdraws the largest batch, and then closes all of its accounts.

@@ -1075,6 +1075,90 @@ test "a key is kept even if its upload was a repeat" {
   })
 }
 
+test "a file that's sent ten times at once with one key makes one batch" {
+  with_limits(() => {
+    replies = simulate(only: [], () => {
+      tasks.map_index(10, max_tasks: 10, _ => post_with_key(next_file(), "k2"))
+    })
+
+    expect replies.map(reply => reply.status()).sorted() == List.filled(9, 200) + [201]
+    expect replies.all(reply => reply.text_at("id") == replies[0].text_at("id"))
+    expect used("A-1") == 1
+  })
+}
+
+test "of two files that race for one key, just one is screened" {
+  files = [wrong_file(), next_file()]
+  with_limits(() => {
+    replies = simulate(only: [], () => tasks.map_index(2, i => post_with_key(files[i], "k1")))
+    winner = if replies[0].status() == 201 { 0 } else { 1 }
+    expect is_conflict(replies[1 - winner], "key_reused") and batch_count() == 1
+    expect is_repeat_of(post_with_key(files[winner], "k1"), replies[winner])
+  })
+}
+
+test "a repeat with a new key that races a withdrawal keeps the batch that it was answered with" {
+  delay = each(0ms, 2ms, 100ms)  // so that each of the two gets to be first
+  with_limits(() => {
+    first = post_file(wrong_file())
+    (repeat, _) = simulate(only: [], () => {
+      tasks.all(
+        () => post_with_key(wrong_file(), "k1"),
+        () => {
+          wait(delay)
+          withdraw(first, by: bo())
+        },
+      )
+    })
+
+    is_new = repeat.text_at("id") != first.text_at("id")
+    expect (repeat.status(), used("A-1")) == if is_new { (201, 7_000) } else { (200, 0) }
+    expect is_repeat_of(post_with_key(wrong_file(), "k1"), record_of(repeat))
+  })
+}
+
+test "whatever fails, a batch and its key are saved together" {
+  set_time_limit(120s)
+  with_limits(() => {
+    first = simulate(() => post_with_key(wrong_file(), "k1"))
+    was_saved = batch_count() == 1
+    if first.end is :status(201) { expect was_saved }
+    if was_saved { _ = withdraw(post_file(wrong_file())) }
+
+    retry = post_with_key(wrong_file(), "k1")
+    expect (retry.status(), used("A-1")) == if was_saved { (200, 0) } else { (201, 7_000) }
+    expect batch_count() == 1
+  })
+}
+
+test "an upload's key lasts for good, may be long, and is compared only with uploads' keys" {
+  key = each("k1", "k".repeat(20_000))
+  with_limits(() => {
+    withdrawn = withdraw(post_with_key(wrong_file(), key), by: with_key(ann(), key))
+    expect withdrawn.status() == 200
+    move_clock(1_000 * 24h)
+    wait(1h)
+    expect is_repeat_of(post_with_key(wrong_file(), key), withdrawn)
+    expect post_with_key(wrong_file(), "{key}2").status() == 201
+  })
+}
+
+// A TestClient can't send a header that's empty, or send one twice.
+fn call_with_keys(route: Str, keys: [Str], body: Str) -> Reply {
+  var head = "{route} HTTP/1.1\r\nhost: 127.0.0.1\r\nauthorization: Bearer {token}\r\n"
+  for key in keys { head.add("idempotency-key: {key}\r\n") }
+  scenarios.write(route, "{head}content-length: {body.size}\r\n\r\n{body}", 5s)[0]
+}
+
+test "an upload refuses a key that's empty or sent twice, as other writes do" {
+  keys: List<Str> = each([""], ["k1", "k2"], ["k1", "k1"])
+  with_limits(() => {
+    refusal = call_with_keys("POST /batches", keys, next_file())
+    expect refusal.status() == 400 and refusal.text_at("error") == "odd_key" and batch_count() == 0
+    expect refusal.body == call_with_keys("DELETE /accounts/A-1", keys, "").body
+  })
+}
+
 // What the last build without decisions saved, once it had been given those limits and P.
 const old_data = embed "../test/old_data/"
 const old_batch = "/batches/06647ab33791593264723b46e6c6a28f"
@@ -1099,6 +1183,13 @@ test "the accounts from before there were closings are open, and can be closed" 
     expect is_hidden("A-1") and used("B-2") == 5_000
     expect returned(post_batch(2, [("A-1", 0), ("B-2", 0)])) == ["I0 AC01"]
     expect set_limit("A-1", 10_000).int_at("used_cents") == 10_000
+  })
+}
+
+test "a batch from before there were keys can be given one" {
+  with_old_data(() => {
+    expect is_repeat_of(post_with_key(batch_p, "k1"), ann().get(old_batch))
+    expect is_conflict(post_with_key(next_file(), "k1"), "key_reused")
   })
 }
 

@@ -67,11 +67,17 @@ ScreenedIndexes is store.Indexes<Text, Screened> {
   }
 }
 
+// An upload's idempotency key is kept as its hash, since it may be longer than a table's key can
+// be.
+pub type KeyHash = [u8; 32]
+
 pub type State {
   pub accounts: Accounts = store.Table(),
   pub batches: store.Table<Text, Screened, store.InMemory, ScreenedIndexes> = store.Table(),
   // By the batch's id. They can be long, so they're kept apart from the batches' records.
   pub summaries: store.Table<Text, List<AccountSummary>> = store.Table(),
+  // By the operator and their key, the id of the batch that its first upload was answered with.
+  pub upload_keys: store.Table<(Text, KeyHash), Text> = store.Table(),
 }
 
 pub State is store.Tables
@@ -83,7 +89,7 @@ pub State is saved_state.Stored {
 
   // This runs after every change. If a rule is broken, nothing is saved.
   fn rules(before: State, after: State, edit tx: Tx) {
-    State { accounts, batches, summaries } = after
+    State { accounts, batches, summaries, upload_keys } = after
 
     accounts_stay = accounts.all_changes(before.accounts, (_, _, account) => account is not none)
     kept_accounts_stay = tx.keeps_rule("an account is never removed", accounts_stay)
@@ -165,6 +171,17 @@ pub State is saved_state.Stored {
       and summaries.all_changes(before.summaries, (id, _, _) => batches.has(id))
     kept_are_paired = tx.keeps_rule("a record and its summary are saved together", are_paired)
     proved require kept_are_paired
+
+    keys_stay = upload_keys.all_old_rows(before.upload_keys, _ => false)
+    kept_keys_stay = tx.keeps_rule("an upload's key is never removed or changed", keys_stay)
+    proved require kept_keys_stay
+
+    are_own_keys = upload_keys.all_changes(before.upload_keys, (key, _, batch_id) => {
+      key.0 == tx.user_id and batches.has(batch_id else return true)
+    })
+
+    kept_are_own_keys = tx.keeps_rule("a key is its operator's, and has a batch", are_own_keys)
+    proved require kept_are_own_keys
   }
 }
 

@@ -132,3 +132,22 @@ test "a record and its summary are saved together" {
   expect not is_allowed(State {}, state => state.batches.put("1", record()))
   expect not is_allowed(State {}, state => state.summaries.put("1", []))
 }
+
+const key: KeyHash = [1; 32]
+
+test "an upload's key is never removed or changed" {
+  var before = State {}
+  before.add_batch(record())
+  before.batches.put("2", Screened { ..record(), decision: withdrawal })
+  before.upload_keys.put(("ann", key), "2")
+  expect not is_allowed(before, state => state.upload_keys.put(("ann", key), "1"))
+  expect not is_allowed(before, state => state.upload_keys.remove(("ann", key)))
+}
+
+test "a key is its operator's, and has a batch" {
+  var before = State {}
+  before.add_batch(record())
+  expect is_allowed(before, state => state.upload_keys.put(("ann", key), "1"))
+  expect not is_allowed(before, state => state.upload_keys.put(("bo", key), "1"))
+  expect not is_allowed(before, state => state.upload_keys.put(("ann", key), "2"))
+}

@@ -1,5 +1,6 @@
 // Takes an uploaded batch: reads it, screens it, and saves the result with its files.
 import error
+import sha256
 import server/attachments
 import server/http { Request, SignedIn }
 import server/saved_state { Tx }
@@ -9,7 +10,7 @@ import ./ledger
 import ./release_file
 import ./return_file
 import ./screening
-import ./state { database, GeneratedFile, Screened, State }
+import ./state { database, GeneratedFile, KeyHash, Screened, State }
 
 // A repeat is a file that had been screened already, so nothing was applied this time.
 pub data Receipt { id: Text, screened: Screened, is_repeat: Bool }
@@ -26,7 +27,7 @@ pub fn receive(operator: SignedIn<Text>, request: Request, file: [u8]) -> Receip
   }
 
   // What's saved is the batch in that file.
-  claim before save(_, _, saved, _, _, _) {
+  claim before save(_, _, saved, _, _, _, _) {
     any layout.read_batch(given) returned found { given == file and found == saved }
   }
 
@@ -34,6 +35,7 @@ pub fn receive(operator: SignedIn<Text>, request: Request, file: [u8]) -> Receip
   claim attachments.create_many.calls.size <= 1
 
   batch = request.compute(() => Frozen.of(read_or_refuse(file)))
+  key = read_key(request)
 
   // A file has to be on disk before the change that refers to it, so the return and release files
   // are drafted first. Another batch, a decision, a new limit or the passing of time may make the
@@ -53,9 +55,22 @@ pub fn receive(operator: SignedIn<Text>, request: Request, file: [u8]) -> Receip
     (state, tx, files) => {
       return_draft = Draft { text: returns, file: files[1] }
       release_draft = Draft { text: release, file: files[2] }
-      save(edit state, edit tx, batch, files[0], return_draft, release_draft)
+      save(edit state, edit tx, batch, key, files[0], return_draft, release_draft)
     },
   )
+}
+
+// The library only honors this header in `database.write`. This refuses the same keys as that does.
+fn read_key(request: Request) -> KeyHash? {
+  sent = request.header("idempotency-key") catch error.Error { status: 400, .. } { fail odd_key() }
+  key = try sent
+  if key.is_empty() { fail odd_key() }
+  sha256.sha256(key)
+}
+
+fn odd_key() -> error.Error {
+  refusal = error.bad_request("must be sent once, and can't be empty", code: "odd_key")
+  error.with_field(refusal, "idempotency-key")
 }
 
 // `file` is the stored file that has `text`.
@@ -81,16 +96,68 @@ spec fn is_number_used(state: State, header: Header) -> Bool {
   }
 }
 
+// The id of the batch that an operator's key belongs to.
+spec fn keyed_id(state: State, operator: Str, key: KeyHash?) -> Text? {
+  state.upload_keys.row((operator, try key))
+}
+
+// Returns the batch that has an upload's key, or else its number. Fails if that's another file's.
+fn find_repeat(
+  state: State,
+  operator: Str,
+  key: KeyHash?,
+  header: Header,
+  file_hash: Str,
+) -> Receipt? {
+  if key is some(hash) and state.upload_keys.get((operator, hash)) is some(id) {
+    screened = state.batches.get(id) else panic("a key has a batch")
+    if screened.header != header or screened.original.sha256 != file_hash {
+      fail error.conflict("the key was used for another file", code: "key_reused")
+    }
+
+    return Receipt { id, screened, is_repeat: true }
+  }
+
+  (id, screened) =
+    try state.batches.find(it => it.client_and_number, (header.client, header.number))
+  if screened.original.sha256 != file_hash {
+    fail error.conflict("the client has sent another file with this number", code: "number_used")
+  }
+
+  Receipt { id, screened, is_repeat: true }
+}
+
 fn save(
   edit state: State,
   edit tx: Tx,
   batch: Batch,
+  key: KeyHash?,
   original: attachments.File,
   return_draft: Draft,
   release_draft: Draft,
 ) -> Receipt {
-  // Nothing is applied unless the batch is new.
-  claim (succeeds and not result.is_repeat) or identical(state, old state)
+  // Nothing is applied unless the batch is new. A repeat saves at most its key, and a refusal
+  // nothing.
+  claim if fails { identical(state, old state) }
+  claim if succeeds and result.is_repeat {
+    identical(state, State { ..old state, upload_keys: state.upload_keys })
+  }
+
+  // An upload's key belongs to the batch that it's answered with, and no other key changes.
+  claim if succeeds {
+    match key {
+      some(hash) => keyed_id(state, tx.user_id, key) == result.id
+        and state.upload_keys.differs_only_at((old state).upload_keys, (tx.user_id, hash))
+      none => identical(state.upload_keys, (old state).upload_keys)
+    }
+  }
+
+  // A key that's been used never makes another batch, whatever has become of its first.
+  spec first_id = keyed_id(old state, (old tx).user_id, key)
+  claim if first_id is some(id) and (old state).batches.row(id) is some(first) {
+    succeeds == (first.header == batch.header and first.original.sha256 == original.sha256)
+      and if succeeds { result.is_repeat and result.id == id }
+  }
 
   // It isn't new if its client's number belongs to a batch that isn't withdrawn.
   claim if succeeds and not result.is_repeat { not is_number_used(old state, batch.header) }
@@ -131,17 +198,15 @@ fn save(
       and result.screened.original.sha256 == original.sha256
   }
 
-  // A new batch is always saved.
-  claim if not is_number_used(old state, batch.header) { succeeds and not result.is_repeat }
+  // A new batch is always saved, unless its key has been used.
+  claim if first_id is none and not is_number_used(old state, batch.header) {
+    succeeds and not result.is_repeat
+  }
 
   header = batch.header
-  earlier = state.batches.find(it => it.client_and_number, (header.client, header.number))
-  if earlier is some((id, screened)) {
-    if screened.original.sha256 != original.sha256 {
-      fail error.conflict("the client has sent another file with this number", code: "number_used")
-    }
-
-    return Receipt { id, screened, is_repeat: true }
+  if find_repeat(state, tx.user_id, key, header, original.sha256) is some(repeat) {
+    keep_key(edit state, tx, key, repeat.id)
+    return repeat
   }
 
   outcomes = ledger.decide(state.accounts, batch.items, tx.now)
@@ -161,7 +226,14 @@ fn save(
 
   state.batches.insert(id, screened)
   state.summaries.insert(id, summaries)
+  keep_key(edit state, tx, key, id)
   Receipt { id, screened, is_repeat: false }
+}
+
+fn keep_key(edit state: State, tx: Tx, key: KeyHash?, batch_id: Str) {
+  if key is some(hash) and not state.upload_keys.has((tx.user_id, hash)) {
+    state.upload_keys.insert((tx.user_id, hash), batch_id)
+  }
 }
 
 fn read_or_refuse(file: [u8]) -> Batch {
