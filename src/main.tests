@@ -1159,6 +1159,24 @@ test "an upload refuses a key that's empty or sent twice, as other writes do" {
   })
 }
 
+test "on a full disk, a file that was already screened gets its record" {
+  with_limits(() => {
+    first = post_with_key(wrong_file(), "k1")
+    set_disk_fault(:full)
+    expect is_repeat_of(post_with_key(wrong_file(), "k1"), first)
+    expect is_repeat_of(post_file(wrong_file()), first)
+    expect is_conflict(post_file(corrected_file()), "number_used")
+    expect is_conflict(post_with_key(next_file(), "k1"), "key_reused")
+
+    // A new batch has to be saved, and so does a new key.
+    expect post_with_key(next_file(), "k2").status() == 507 and used("A-1") == 7_000
+    expect post_with_key(wrong_file(), "k2").status() == 507
+
+    set_disk_fault(:ok)
+    expect post_with_key(next_file(), "k2").status() == 201 and used("A-1") == 7_001
+  })
+}
+
 // What the last build without decisions saved, once it had been given those limits and P.
 const old_data = embed "../test/old_data/"
 const old_batch = "/batches/06647ab33791593264723b46e6c6a28f"
