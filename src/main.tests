@@ -1485,3 +1485,33 @@ test "whatever was done meanwhile, a write that's retried with its key changes n
     }
   })
 }
+
+// The last write is sent to a full disk, and again once there's room, which shows whether it had
+// anything to save. Before that, it may have been sent once already, and others after it.
+test "a full disk refuses just the writes that have something to save" (
+  writes: Writes,
+  last: (Write, Form),
+  sender: Sender,
+  is_retry: Bool,
+) {
+  set_time_limit(120s)
+  with_limits(() => {
+    _ = Write.upload.request(0).send(ann())
+    sent = last.0.request(last.1)
+    if is_retry { _ = sent.send(sender.client()) }
+    for (write, form) in writes { _ = write.request(form).send(ann()) }
+
+    before = stored_rows()
+    set_disk_fault(:full, optional: true)
+    without_room = sent.send(sender.client())
+    expect stored_rows() == before
+
+    set_disk_fault(:ok)
+    with_room = sent.send(sender.client())
+    if stored_rows() == before {
+      expect (without_room.status(), without_room.body) == (with_room.status(), with_room.body)
+    } else {
+      expect without_room.status() == 507
+    }
+  })
+}
