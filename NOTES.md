@@ -29,6 +29,7 @@ The seven that the owner has decided are at the end.
 - A batch that arrives during a closing is screened wholly before it or wholly after it.
 - A closed account's debits end, and are moved by a release or ended by a withdrawal, just as an open one's are. That shows if it's opened again.
 - An upload's file is checked first, then its key, and then its number. So a bad file gets its 422 whatever its key, and `key_reused` comes before `number_used`.
+- A full disk refuses only a write that has something to save, and a new key is such a thing. So a repeated decision, or a limit that an open account already has, still gets 200, as a repeated upload does.
 - Keys are compared byte for byte, and may be as long as the headers allow.
 - A batch may have no items, and an item may be for zero cents.
 - A byte order mark at the start of a file is ignored, and the trailer needs no line ending. Nothing may follow it: with even a blank line there, the file is refused, and the error says that the trailer's line should have an item.

@@ -58,7 +58,7 @@ Release the batch, and download the other two items:
 
 A bad file gets 422, with the error `malformed`, `count_mismatch`, `total_mismatch` or `repeated_reference`, and nothing of it is kept. One over 6 MB gets 413.
 
-A batch is known by its client and number. The very same file gets 200 and the first record, so it's safe to send it again. Another file with that client and number gets 409 `number_used`. Only a withdrawal frees the number, and the next file with it is then a new batch, even if it's the same file, unless it comes with a key that's been used.
+A batch is known by its client and number. The very same file gets 200 and the first record, so it's safe to send it again. That holds on a full disk too, unless it comes with a new key, which has to be saved. Another file with that client and number gets 409 `number_used`. Only a withdrawal frees the number, and the next file with it is then a new batch, even if it's the same file, unless it comes with a key that's been used.
 
 **Send each upload with an `Idempotency-Key` header of its own, and retry with the same one,** so that a late retry can't bring back a withdrawn batch. Once an upload with a key has got 200 or 201, the same file with that key gets 200 and that batch's record as it now stands, and nothing is applied. Another good file with that key gets 409 `key_reused`. A refused upload uses up no key, and a key that's empty or sent twice gets 400 `odd_key`.
 
@@ -160,4 +160,4 @@ Setting a limit:
 - Data from before there were decisions or closings.
 - That a stranger learns nothing of a batch, and that no token is logged or saved.
 
-Weeks of random limits, closings, batches, retries, decisions and power cuts are compared with a model that forgets nothing. Random writes to every route are retried with their keys. The built server screens, releases and withdraws the largest batch, and then closes all of its accounts.
+Weeks of random limits, closings, batches, retries, decisions and power cuts are compared with a model that forgets nothing. Random writes to every route are retried with their keys, and sent to a full disk. The built server screens, retries, releases and withdraws the largest batch, and then closes all of its accounts.

@@ -44,7 +44,8 @@ fn set_limit(operator: SignedIn<Text>, request: Request, id: Str, new: NewLimit)
       fail error.conflict("the last seven days have used {used} cents", code: "limit_too_low")
     }
 
-    state.accounts.put(id, account)
+    // A repeat has nothing to save, so it gets its answer even on a full disk.
+    if state.accounts.get(id) != account { state.accounts.put(id, account) }
     http.json_of(200, view(id, account.at(tx.now)))
   })
 }

@@ -1177,6 +1177,19 @@ test "on a full disk, a file that was already screened gets its record" {
   })
 }
 
+test "on a full disk, a limit or a decision that was already saved can be repeated" {
+  with_limits(() => {
+    released = release(post_file(next_file()))
+    withdrawn = withdraw(post_with_key(wrong_file(), "k1"))
+    set_disk_fault(:full)
+    expect set_limit("A-1", 10_000).status() == 200 and set_limit("A-1", 9_999).status() == 507
+    expect is_repeat_of(release(released), released)
+      and is_repeat_of(withdraw(withdrawn), withdrawn)
+    expect is_repeat_of(post_with_key(wrong_file(), "k1"), withdrawn)
+    expect post_file(wrong_file()).status() == 507
+  })
+}
+
 // What the last build without decisions saved, once it had been given those limits and P.
 const old_data = embed "../test/old_data/"
 const old_batch = "/batches/06647ab33791593264723b46e6c6a28f"

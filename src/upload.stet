@@ -1,4 +1,5 @@
 // Takes an uploaded batch: reads it, screens it, and saves the result with its files.
+import codec
 import error
 import sha256
 import server/attachments
@@ -36,6 +37,15 @@ pub fn receive(operator: SignedIn<Text>, request: Request, file: [u8]) -> Receip
 
   batch = request.compute(() => Frozen.of(read_or_refuse(file)))
   key = read_key(request)
+
+  // The disk may be full, so an upload that has nothing to save is answered before any file is
+  // written. Any other is looked up again when it's saved.
+  answer = database.read(request, state => {
+    repeat = find_repeat(state, operator.id, key, batch.header, codec.hex(sha256.sha256(file)))
+    if is_new_key(state, operator.id, key) { none } else { repeat }
+  })
+
+  if answer is some(repeat) { return repeat }
 
   // A file has to be on disk before the change that refers to it, so the return and release files
   // are drafted first. Another batch, a decision, a new limit or the passing of time may make the
@@ -230,8 +240,12 @@ fn save(
   Receipt { id, screened, is_repeat: false }
 }
 
+fn is_new_key(state: State, operator: Str, key: KeyHash?) -> Bool {
+  key is some(hash) and not state.upload_keys.has((operator, hash))
+}
+
 fn keep_key(edit state: State, tx: Tx, key: KeyHash?, batch_id: Str) {
-  if key is some(hash) and not state.upload_keys.has((tx.user_id, hash)) {
+  if key is some(hash) and is_new_key(state, tx.user_id, key) {
     state.upload_keys.insert((tx.user_id, hash), batch_id)
   }
 }

@@ -1,6 +1,6 @@
 // Runs the largest batch that the layout allows through the built server, with another account in
-// every item, and then checks that it's really on the disk. Then it releases and withdraws some,
-// and closes every account.
+// every item, and then checks that it's really on the disk. Then it retries, releases and
+// withdraws some, and closes every account.
 import csv
 import exec
 import json { Json }
@@ -41,6 +41,16 @@ fn largest_file(number: Int, amount: Int = largest_amount) -> Text {
 
 fn upload(api: web.Client, file: Str) -> Screened {
   api.post("/batches", :bytes("text/plain", file)).parse_json<Screened>()
+}
+
+fn upload_with_key(api: web.Client, file: Str, key: Str) -> Screened {
+  request = web.Request {
+    method: "POST",
+    headers: [("idempotency-key", key)],
+    body: :bytes("text/plain", file),
+  }
+
+  api.request("/batches", request).parse_json<Screened>()
 }
 
 fn check(holds: Bool, what: Literal) {
@@ -91,12 +101,13 @@ fn main() {
   limit = json.object().put("limit_cents", 2 * largest_amount - 1).finish()
   send_to_each_account(api, web.Request { method: "PUT", body: :json(limit) })
 
-  first = upload(api, largest_file(1))
+  first = upload_with_key(api, largest_file(1), "k1")
   check(first.totals.accepted_count == item_count, "the first batch is accepted")
 
   _ = exec.stop(server, :kill, 0s)
   server = start()
 
+  check(upload(api, largest_file(1)).id == first.id, "a repeat gets the first record")
   second = upload(api, largest_file(2))
   check(second.totals.rejected_count == item_count, "the second batch is rejected")
 
@@ -108,6 +119,7 @@ fn main() {
   check(summary.text().lines().size == item_count + 1, "every account is in the summary")
 
   check(withdraw(api, first) == 200, "the first batch is withdrawn")
+  check(upload_with_key(api, largest_file(1), "k1").id == first.id, "a late retry makes no batch")
   raced = upload(api, largest_file(3, amount: 1))
   answers = tasks.all(() => release(api, raced), () => withdraw(api, raced))
   check(answers == (200, 409) or answers == (409, 200), "just one decision wins")
