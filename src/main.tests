@@ -273,6 +273,30 @@ test "a bad file is refused whole, and can be sent again once it's mended" {
   })
 }
 
+test "the error for anything after the trailer names the line that follows it" {
+  with_server(() => {
+    file = batch_file(1, [("A-1", 7_000)])
+    [header, item, trailer] = file.lines() else panic("the file has three lines")
+    follows = "follows the trailer, which must be the last line"
+    wants_item = "should have an item: D, and 48 more ASCII characters"
+    for (bad, message) in [
+      (file + "\n", "line 4 {follows}"),
+      (file + "\u{1a}", "line 4 {follows}"),
+      (file + "\u{1a}\n", "line 4 {follows}"),
+      (file + batch_file(2, [("A-1", 1)]), "line 4 {follows}"),
+      ("{header}\n{trailer}\n{item}\n", "line 3 {follows}"),
+      ("{header}\n{item}\n\n{trailer}\n", "line 3 {wants_item}"),
+      (file.replace("\nD", "\nT"), "line 2 {wants_item}"),
+    ] {
+      refusal = post_file(bad)
+      expect refusal.status() == 422 and refusal.text_at("error") == "malformed"
+      expect refusal.text_at("message") == message
+    }
+
+    expect batch_count() == 0
+  })
+}
+
 test "a batch is applied once, however often it's sent" {
   with_server(() => {
     _ = set_limit("A", 100)
