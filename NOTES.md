@@ -32,7 +32,7 @@ The seven that the owner has decided are at the end.
 - A full disk refuses only a write that has something to save, and a new key is such a thing. So a repeated decision, or a limit that an open account already has, still gets 200, as a repeated upload does.
 - Keys are compared byte for byte, and may be as long as the headers allow.
 - A batch may have no items, and an item may be for zero cents.
-- A byte order mark at the start of a file is ignored, and the trailer needs no line ending. Nothing may follow it: with even a blank line there, the file is refused, and the error says that the trailer's line should have an item.
+- A byte order mark at the start of a file is ignored, and the trailer needs no line ending. Nothing may follow it: with even a blank line there, the file is refused, and the error names the line that follows the trailer. That goes for any line in the trailer's layout, whatever its count and total, unless a line before it is malformed.
 - Raising a limit, or opening an account again, doesn't bring back an item that was rejected. The client sends it again in a new batch.
 - A reason's characters are Unicode code points, and spaces count. A bad reason gets 400 whatever the batch's status, even in a repeat.
 - An empty `?status=` is an unknown status, and gets 400.

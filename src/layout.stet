@@ -18,6 +18,9 @@ pub table Expected | description: Literal {
 
 pub data Malformed { line: Int, expected: Expected }
 
+// The first line after a trailer, where the file should have ended.
+pub data AfterTrailer { line: Int }
+
 // Whether a field is `code`, and then nothing but spaces.
 pub spec fn is_padded(field: [u8], code: [u8]) -> Bool {
   code.is_prefix_of(field) and every i in code.size..field.size { field[i] == ' ' }
@@ -53,7 +56,7 @@ pub spec fn spells(lines: [Str], batch: Batch) -> Bool {
     and every i, item in batch.items { is_item_line(lines[i + 1], item) }
 }
 
-// Fails with a Malformed, or with a `batch.Mismatch`.
+// Fails with a Malformed or an AfterTrailer, or with a `batch.Mismatch`.
 pub fn read_batch(file: [u8]) -> Batch {
   // A Batch always agrees with its trailer, so a file whose columns don't is refused.
   claim if succeeds { spells(file.utf8_lossy().lines(), result) }
@@ -79,7 +82,11 @@ pub fn read_batch(file: [u8]) -> Batch {
       if spells(lines, batch) { items == batch.items[..index - 1] }
     }
 
-    item = read_item(lines[index]) catch expected { fail Malformed { line: index + 1, expected } }
+    item = read_item(lines[index]) catch expected {
+      if is_trailer(lines[index]) { fail AfterTrailer { line: index + 2 } }
+      fail Malformed { line: index + 1, expected }
+    }
+
     items.push(item)
   }
 
@@ -123,6 +130,11 @@ fn read_trailer(line: Str) -> Trailer {
 
   if not is_record(line, "T", 24) { fail Expected.trailer }
   Trailer { count: digits(line[1..6], :count), total: digits(line[6..24], :total) }
+}
+
+fn is_trailer(line: Str) -> Bool {
+  _ = read_trailer(line) catch _ { return false }
+  true
 }
 
 fn is_record(line: Str, kind: Str, width: Int) -> Bool {

@@ -57,7 +57,9 @@ test "a line that's missing or out of place is named" {
   expect refusal([header]) == (2, :trailer)
   expect refusal([header, first]) == (2, :trailer)
   expect refusal([header, first, "", second, trailer]) == (3, :item)
-  expect refusal([header, first, second, trailer, header, trailer]) == (4, :item)
+  expect read_lines([header, first, second, trailer, header, trailer]) fails AfterTrailer {
+    line: 5,
+  }
 }
 
 test "a line has its exact width, in ASCII" {

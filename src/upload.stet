@@ -6,7 +6,7 @@ import server/attachments
 import server/http { Request, SignedIn }
 import server/saved_state { Tx }
 import ./batch { Batch, Header, Mismatch }
-import ./layout { Malformed }
+import ./layout { AfterTrailer, Malformed }
 import ./ledger
 import ./release_file
 import ./return_file
@@ -255,6 +255,11 @@ fn read_or_refuse(file: [u8]) -> Batch {
     fail match refusal {
       Malformed { line, expected } =>
         error.new(422, "line {line} should have {expected.description}", code: "malformed")
+      AfterTrailer { line } => error.new(
+        422,
+        "line {line} follows the trailer, which must be the last line",
+        code: "malformed",
+      )
       Mismatch(mismatch) => mismatch_error(mismatch)
     }
   }
