@@ -6,7 +6,7 @@
 The seven that the owner has decided are at the end.
 
 ## Rules that must always hold
-1. What's released for an account in any seven days never adds up to more than its limit. Nor does what's accepted for it in any seven days, leaving out withdrawn batches. The days are those of the machine's clock, which must never run ahead. This holds across a closing, and while an account is closed, its last limit is the one that's meant.
+1. What's released for an account in any seven days never adds up to more than its limit. Nor does what's accepted for it in any seven days, leaving out withdrawn batches. The days are those of the machine's clock, which has to be right: a wrong clock in either direction can let a limit be spent twice. This holds across a closing, and while an account is closed, its last limit is the one that's meant.
 2. An item is rejected only if its account is closed or has no limit, or it doesn't fit in what's left of the limit at its place in the file.
 3. A batch whose trailer doesn't match its items is refused whole, and nothing in it is applied.
 4. The return file lists exactly the rejected items, in file order, each once. The release file lists exactly the accepted ones in the same way, so together they have each of the batch's items exactly once.
@@ -22,8 +22,8 @@ The seven that the owner has decided are at the end.
 ## Other rules
 - A rejected item uses none of the limit, so a smaller item after it can still be accepted.
 - An item that brings an account exactly to its limit is accepted.
-- A debit stops counting exactly 168 hours after its batch was released, or after it was screened if it's still held then. A withdrawal ends it at once.
-- If the machine's clock is set back, an account's time stands still until the clock has caught up, so none of its debits stops counting early. An account's time is that of its last batch or release, or of when it was first opened or its limit was lowered below the debits on its record. Any other new limit leaves its time and its debits alone, whatever the clock says. So does a closing, and a batch that's screened while it's closed.
+- On a right clock, a debit stops counting exactly 168 hours after its batch was released, or after it was screened if it's still held then. A withdrawal ends it at once.
+- If the machine's clock is set back, an account's time stands still until the clock has caught up, so none of the debits that it already has stops counting early. A new one is dated at the account's time, so it can count after its batch has expired, until that's withdrawn. An account's time is that of its last batch or release, or of when it was first opened or its limit was lowered below the debits on its record. Any other new limit leaves its time and its debits alone, whatever the clock says. So does a closing, and a batch that's screened while it's closed.
 - If the clock is set back, an expired batch can show as `held` again. Releasing it still gets 409 `expired` if any of its accounts' time has passed its debit's end, since that room may have been used again.
 - Batches that arrive together are screened one after another, in any order, and none has to wait for its accounts to stop changing.
 - A batch that arrives during a closing is screened wholly before it or wholly after it.
@@ -39,7 +39,7 @@ The seven that the owner has decided are at the end.
 - A batch from before releases were recorded counts as released when it was screened.
 
 ### Decided by the owner
-- **A right clock is a condition of running the service,** so it doesn't stop after a jump. It can't tell a clock that jumps forward from time that has passed. While the clock is ahead, held batches expire early, and a batch or a release ends its accounts' debits early, for good, so a limit can be spent twice in a real week. So does lowering a limit below the debits on the account's record. Once the clock is put right, those accounts, and any that were opened meanwhile, keep the wrong date: their debits count until seven days after it, and only a higher limit or a withdrawal makes room. A slow clock that's put right jumps forward too, and ends early the debits that it dated.
+- **A right clock is a condition of running the service,** so it doesn't stop after a jump. It can't tell a clock that jumps forward from time that has passed. While the clock is ahead, held batches expire early, and a batch or a release ends its accounts' debits early, for good, so a limit can be spent twice in a real week. So does lowering a limit below the debits on the account's record. Once the clock is put right, those accounts, and any that were opened meanwhile, keep the wrong date: their debits count until seven days after it, and only a higher limit or a withdrawal makes room. A slow clock that's put right jumps forward too, and ends early the debits that it dated, so that too lets a limit be spent twice.
 - **The sizes in README.md are ample, and everything is kept.** Past those sizes a good file is refused, with nothing applied. It goes through if it's split, or once older debits have ended. A decision rewrites its batch's accounts as an upload does, so it can be refused in the same way. When memory has filled up, every batch gets 507.
 - **References are compared only within a batch,** since regular collections reuse them. Items that are sent again under another number are debited again if they fit, and the desk then withdraws the second batch.
 - **The layout and the reason codes are those in README.md.**

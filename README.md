@@ -10,7 +10,7 @@ An HTTP service that screens batches of debits against each account's rolling se
 
 `OPERATOR_TOKENS` lists the operators, as `name:token` pairs with commas between them. `HOST` (127.0.0.1), `PORT` (8080) and `DATA` (data) say where it listens and keeps its data.
 
-**Keep the machine's clock right.** The seven-day rule rests on it never running ahead, and NOTES.md says what goes wrong if it does.
+**Keep the machine's clock right.** A clock that's wrong in either direction can let a limit be spent twice. A fast one ends debits early, and a slow one dates them too early, so that they end early once it's put right. NOTES.md has the details.
 
 Give an account a limit of $100, and screen a batch of $70, $80 and $30:
 
@@ -69,9 +69,11 @@ Each operator has their own keys. **An upload's key never expires,** and outlast
 | Status | When | Its accepted items count against their limits |
 |-|-|-|
 | `held` | From its screening | Yes |
-| `expired` | If it's still held 168 hours later | No |
+| `expired` | If it's still held 168 hours later | No, unless the clock has been wrong (below) |
 | `released` | Once an operator releases it. Nothing is screened again | Until 168 hours after the release |
 | `withdrawn` | Once an operator withdraws it. What other batches had rejected stays rejected | No |
+
+**An expired batch can still count if the clock was behind an account's time when the batch was screened.** That happens when the clock has been set back, whether it went slow or a fast one was put right. An account's time never goes back, so the debit is dated at that later time and counts for 168 hours from it, while the batch expires 168 hours after its own `screened_at`. Withdrawing the batch makes room at once.
 
 Any operator may decide any batch. A decision is final, and repeating it gets 200 and changes nothing.
 
@@ -112,7 +114,7 @@ The proofs take the store's word for what it holds, and the machine's clock for 
 These also cover any route that's added later (src/state.stet).
 
 - **The seven-day rule.** What's released for an account in any seven days is within its limit. So is what's accepted in them, leaving out withdrawn batches. The limit is the one that it has when those days end, or its last one if it's closed. A batch that was released by hand counts only from its screening.
-  - **This needs a clock that has never run ahead.** NOTES.md says what goes wrong otherwise.
+  - **This needs a right clock.** The days are the machine's, so a clock that's wrong in either direction can let a limit be spent twice in a real week.
   - It's proved in two halves: the next two rules, and that such changes keep every week within the limit (src/window.stet). That the halves fit together was checked by reading.
 - An account is debited by exactly what a new batch's summary says was accepted for it. The debit stays for 168 hours, unless that batch is decided.
 - A withdrawal ends its own batch's debits, and a release starts their 168 hours again. Neither changes a limit, another batch, or any other debit that still counts.

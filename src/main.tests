@@ -253,6 +253,30 @@ test "a batch that's screened while the clock is ahead ends debits early, and it
   })
 }
 
+// README.md warns of these two. Putting a slow clock right is a jump forward too.
+test "a slow clock that's put right lets an idle account's limit be released twice" {
+  with_limits(() => {
+    move_clock(30 * 24h)
+    for number, step in [-200h, 200h] {
+      move_clock(step)
+      released = release(post_batch(number, [("A-1", 10_000)]))
+      expect released.status() == 200 and released.int_at("totals.accepted_cents") == 10_000
+    }
+  })
+}
+
+test "a batch that's screened on a slow clock can count once it has expired, until it's withdrawn" {
+  with_limits(() => {
+    _ = post_batch(2, [("A-1", 1)])
+    move_clock(-200h)
+    batch = post_batch(3, [("A-1", 9_999)])
+    expect returned(batch).is_empty()
+    move_clock(200h)
+    expect status_of(batch) == "expired" and used("A-1") == 10_000
+    expect withdraw(batch).status() == 200 and used("A-1") == 1
+  })
+}
+
 test "a bad file is refused whole, and can be sent again once it's mended" {
   with_server(() => {
     _ = set_limit("A", 100)
