@@ -40,7 +40,7 @@ The seven that the owner has decided are at the end.
 
 ### Decided by the owner
 - **A right clock is a condition of running the service,** so it doesn't stop after a jump. It can't tell a clock that jumps forward from time that has passed. While the clock is ahead, held batches expire early, and a batch or a release ends its accounts' debits early, for good, so a limit can be spent twice in a real week. So does lowering a limit below the debits on the account's record. Once the clock is put right, those accounts, and any that were opened meanwhile, keep the wrong date: their debits count until seven days after it, and only a higher limit or a withdrawal makes room. A slow clock that's put right jumps forward too, and ends early the debits that it dated, so that too lets a limit be spent twice.
-- **The sizes in README.md are ample, and everything is kept.** Past those sizes a good file is refused, with nothing applied. It goes through if it's split, or once older debits have ended. A decision rewrites its batch's accounts as an upload does, so it can be refused in the same way. When memory has filled up, every batch gets 507.
+- **The sizes in README.md are ample, and everything is kept.** Past those sizes a good file is refused, with nothing applied. It goes through if it's split, or once older debits have ended. A decision rewrites its batch's accounts as an upload does, so it can be refused in the same way. When memory is short, any write can get 503 or 507, and on a full disk 507, while `/healthz` may still answer 200. README.md says what to do then.
 - **References are compared only within a batch,** since regular collections reuse them. Items that are sent again under another number are debited again if they fit, and the desk then withdraws the second batch.
 - **The layout and the reason codes are those in README.md.**
 - **A debit counts from the moment that its batch is screened,** and seven days are 168 hours. A release makes it count until 168 hours after the release. The file carries no date, so a client can't date its way around a limit. A weekly batch that comes five minutes before last week's debits end still meets them.

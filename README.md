@@ -105,6 +105,21 @@ A release file has the layout of a batch: the header, the accepted items in file
 
 In our runs, a batch of 99,999 items for as many accounts took 0.6 s, and about 2.2 s when those accounts had had 120 such batches that week. The 129th was refused with 413, with nothing applied, and by then the data took 11 GB of disk and a restart took about 80 s. Releasing or withdrawing one took 0.3 s at first, and 1.5 s by then. Less memory brings that point nearer: with `STET_MEMORY=600M`, the 56th batch for 30,000 accounts got 507. Nothing is ever deleted. Files are on disk, including a release file for every batch, which is written when it's screened. But accounts, records and summaries are in memory, which grew by about 26 MB for each of those batches. A return file and a release file are kept in memory too, at up to 54 bytes an item, if another batch, a decision, a new limit, a closing or a debit's end changed them while their batch was being uploaded.
 
+## When room runs out
+
+Any request that has something to save can be refused: an upload, a release, a withdrawal, a new limit or a closing. Nothing of it is applied. **`/healthz` may still answer 200,** so watch the disk's free space, and the log's warnings about memory.
+
+| What's short | What's refused | What to do |
+|-|-|-|
+| Disk | Every such request gets 507. Uploads are the first, since they have to leave twice the size of the saved rows free. Reads and downloads still work, and so does a repeat that has nothing to save | Free some space or enlarge the disk, and send the request again. It needs no restart. Don't delete anything in `DATA` |
+| Memory | Such a request gets 503 as memory runs low, or 507 once three quarters of it is in use. Large uploads, releases and withdrawals are the first, and a small request may still go through. A large repeat or download can be refused too | A 503 may pass, so try again. Otherwise restart with a higher `STET_MEMORY`, or with more memory if that isn't set, and send the request again. A restart alone may not help |
+| One request's own room | A batch or a decision whose accounts have too many debits gets 413 (see Size) | Wait until older debits have ended, or split the file if it's an upload |
+
+For example, with `STET_MEMORY=300M` and 30,000 accounts, batches for 5,000 of them began to get 503 after about 200, and so did releases and withdrawals. As smaller batches filled the rest, they got 507.
+
+- **A refused closing leaves the account open,** and its items are accepted as soon as uploads go through. So send the closing again before any upload.
+- **A held batch's 168 hours run on** while its release is being refused. If it expires, withdraw it, and upload it again with a new key.
+
 ## What's proved, and what's tested
 
 The proofs take the store's word for what it holds, and the machine's clock for the time. They don't promise that a request gets through: it can still be refused for lack of room or time, and that none panics is only tested.
@@ -159,7 +174,8 @@ Setting a limit:
 - That `DELETE` closes the account that it names.
 - Uploads, decisions and closings that race, and a clock that's moved.
 - That a batch, a decision or a closing is saved whole or not at all, through a crash or a bad disk.
-- Data from before there were decisions or closings.
+- The answers on a full disk, which is simulated. Those when memory is short were only tried by hand.
+- Data from before there were decisions, closings or keys.
 - That a stranger learns nothing of a batch, and that no token is logged or saved.
 
 Weeks of random limits, closings, batches, retries, decisions and power cuts are compared with a model that forgets nothing. Random writes to every route are retried with their keys, and sent to a full disk. The built server screens, retries, releases and withdraws the largest batch, and then closes all of its accounts.

@@ -1238,6 +1238,25 @@ test "on a full disk, a limit or a decision that was already saved can be repeat
   })
 }
 
+test "on a full disk, an account stays open, a held batch expires, and /healthz doesn't show it" {
+  with_limits(() => {
+    batch = post_file(wrong_file())
+    set_disk_fault(:full)
+    for refusal in [close("A-1"), release(batch), withdraw(batch)] {
+      expect refusal.status() == 507
+    }
+
+    expect anonymous().get("/healthz").status() == 200
+    expect used("A-1") == 7_000 and status_of(batch) == "held"
+    expect download(batch, "original").body == wrong_file()
+    move_clock(168h)
+
+    set_disk_fault(:ok)
+    expect is_conflict(release(batch), "expired") and returned(post_file(next_file())).is_empty()
+    expect close("A-1").status() == 204
+  })
+}
+
 // What the last build without decisions saved, once it had been given those limits and P.
 const old_data = embed "../test/old_data/"
 const old_batch = "/batches/06647ab33791593264723b46e6c6a28f"
