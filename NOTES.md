@@ -1,9 +1,7 @@
 # Notes
 
 ## Open questions
-- **Is it right that an account that's opened again still has its debits of the last seven days?** The ticket treats a closed account as one that has no limit, and says that setting a limit opens it again. But if it started afresh, closing and opening it would let a week's limit be spent twice, against rule 1. So its debits go on counting, and a limit below them gets 409 `limit_too_low` and leaves it closed.
-
-The seven that the owner has decided are at the end.
+None. The eight that the owner has decided are at the end.
 
 ## Rules that must always hold
 1. What's released for an account in any seven days never adds up to more than its limit. Nor does what's accepted for it in any seven days, leaving out withdrawn batches. The days are those of the machine's clock, which has to be right: a wrong clock in either direction can let a limit be spent twice. This holds across a closing, and while an account is closed, its last limit is the one that's meant.
@@ -46,3 +44,4 @@ The seven that the owner has decided are at the end.
 - **A debit counts from the moment that its batch is screened,** and seven days are 168 hours. A release makes it count until 168 hours after the release. The file carries no date, so a client can't date its way around a limit. A weekly batch that comes five minutes before last week's debits end still meets them.
 - **A limit can't be lowered below what's used,** only to exactly that. A window that has already ended is judged by the limit that it had then.
 - **An item for an account that has no limit is rejected,** with a reason code of its own.
+- **An account that's opened again keeps its debits of the last seven days.** If it started afresh, closing and opening it would let a week's limit be spent twice, against rule 1. So a limit below them gets 409 `limit_too_low`, and leaves it closed.
