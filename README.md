@@ -158,6 +158,7 @@ Saving a batch:
 - The return file's text is right in every byte: the header, a line for each rejected item in file order, and their count and total. The same goes for the release file and the accepted items. So each item is in exactly one of the two, once. That the files on disk hold those texts and the upload is only tested.
 - The summary has one row for each account in the batch, with the right counts and cents, and no other row.
 - If the number belongs to a batch that isn't withdrawn, nothing is saved but a new key, and a file is never answered with the record of one that has another hash. That the very same file gets its first record back without a key is only tested.
+- An upload that has nothing to save is answered before this step, by the same lookup. That it's given the right hash there, and that a new key still gets here, is only tested.
 
 Deciding a batch:
 - Repeating a decision succeeds and changes nothing. The opposite decision is refused.
