@@ -15,7 +15,7 @@ None. The eight that the owner has decided are at the end.
 9. A client's number belongs to at most one batch that isn't withdrawn.
 10. No item that's screened while its account is closed is accepted, even one for zero cents. Only setting a limit opens the account again.
 11. Closing an account changes no other account, and no batch.
-12. A retried upload never makes a second batch, whatever was decided meanwhile. Once an operator's upload with a key has got 200 or 201, that key belongs to that batch for good. It's saved together with a new batch, or not at all.
+12. An upload that's retried with its key never makes a second batch, whatever was decided meanwhile. Once an operator's upload with a key has got 200 or 201, that key belongs to that batch for good. It's saved together with a new batch, or not at all.
 
 ## Other rules
 - A rejected item uses none of the limit, so a smaller item after it can still be accepted.
