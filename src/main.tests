@@ -8,52 +8,15 @@ import server/scenarios {
 }
 import server/two_worlds
 import ./layout
+import ./scenes/helpers {
+  Sender, ann, batch_count, batch_file, bo, call_with_keys, client_of, close, corrected_file,
+  download, five_invoices, has_no_decision, is_conflict, is_hidden, is_repeat_of, listed, next_file,
+  operators, post_batch, post_file, post_with_key, record_of, release, returned, set_limit,
+  status_of, summary_rows, token, two_invoices, used, with_key, with_limits, with_server, withdraw,
+  wrong_file,
+}
 
 with scenarios
-
-const token = "a-token-for-the-tests"
-const bos_token = "another-token-for-the-tests"
-const operators = "OPERATOR_TOKENS=ann:{token},bo:{bos_token}"
-
-fn with_server(scenario: fn()) { scenarios.run(main, settings: [operators], scenario) }
-
-fn ann() -> TestClient {
-  as_user("ann").with_header("authorization", "Bearer {token}")
-}
-
-fn bo() -> TestClient {
-  as_user("bo").with_header("authorization", "Bearer {bos_token}")
-}
-
-fn set_limit(account: Str, cents: Int) -> Reply {
-  ann().put("/accounts/{account}", json.object().put("limit_cents", cents).finish())
-}
-
-fn used(account: Str) -> Int { ann().get("/accounts/{account}").int_at("used_cents") }
-
-// The items' references are I0, I1 and so on.
-fn batch_file(number: Int, debits: [(Str, Int)]) -> Text {
-  var file = "HACME      {number.zero_pad(8)}\n"
-  for index, (account, cents) in debits {
-    file.add("DI{"{index}".pad_end(15)}{account.pad_end(20)}{cents.zero_pad(12)}\n")
-  }
-
-  file + "T{debits.size.zero_pad(5)}{debits.sum(debit => debit.1).zero_pad(18)}\n"
-}
-
-fn post_file(file: Str) -> Reply { ann().post("/batches", file, :text) }
-
-fn post_batch(number: Int, debits: [(Str, Int)]) -> Reply { post_file(batch_file(number, debits)) }
-
-fn download(batch: Reply, part: Str) -> Reply { ann().get("/batches/{batch.text_at("id")}/{part}") }
-
-// The reference and the code of each item in a batch's return file.
-fn returned(batch: Reply) -> List<Text> {
-  file = download(batch, "return").body
-  file.lines()
-    .filter(line => line.starts_with("X"))
-    .map(line => "{line[1..17].trim()} {line[49..]}")
-}
 
 test "an operator sets an account's limit" {
   with_server(() => {
@@ -526,55 +489,9 @@ test "whatever fails, a batch is saved whole or not at all, and a retry applies 
   })
 }
 
-// This batch is called P in the tests below. Screened first, it has INV-2 and INV-5 rejected.
-const batch_p = """
-  HACME      00000001
-  DINV-1           A-1                 000000007000
-  DINV-2           A-1                 000000008000
-  DINV-3           B-2                 000000005000
-  DINV-4           A-1                 000000003000
-  DINV-5           Z-9                 000000000100
-  T00005000000000000023100
-
-  """
-
-fn with_limits(scenario: fn()) {
-  with_server(() => {
-    _ = set_limit("A-1", 10_000)
-    _ = set_limit("B-2", 5_000)
-    scenario()
-  })
-}
-
-fn record_of(batch: Reply) -> Reply { ann().get("/batches/{batch.text_at("id")}") }
-
-fn status_of(batch: Reply) -> Text { record_of(batch).text_at("status") }
-
-fn has_no_decision(batch: Reply) -> Bool {
-  ["decided_by", "decided_at", "reason"].all(field => batch.json_at(field) == "null")
-}
-
-// The ids of the batches that are listed under a status.
-fn listed(status: Str) -> List<Text> {
-  page = ann().get("/batches?status={status}")
-  List.filled_by(page.int_at("batches.size"), index => page.text_at("batches.{index}.id"))
-}
-
-fn release(batch: Reply, by: TestClient = ann()) -> Reply {
-  by.post("/batches/{batch.text_at("id")}/release", "")
-}
-
-fn withdraw(batch: Reply, reason: Str = "wrong file", by: TestClient = ann()) -> Reply {
-  by.post("/batches/{batch.text_at("id")}/withdraw", json.object().put("reason", reason).finish())
-}
-
-fn is_conflict(reply: Reply, code: Str) -> Bool {
-  reply.status() == 409 and reply.text_at("error") == code
-}
-
 test "a batch that's still held after 168 hours has expired" {
   with_limits(() => {
-    batch = post_file(batch_p)
+    batch = post_file(five_invoices)
     expect batch.text_at("status") == "held" and has_no_decision(batch)
     move_clock(168h - 1m)
     expect status_of(batch) == "held" and used("A-1") == 10_000
@@ -585,7 +502,7 @@ test "a batch that's still held after 168 hours has expired" {
     expect listed("expired") == [batch.text_at("id")] and listed("held").is_empty()
     expect is_conflict(release(batch), "expired")
     expect is_conflict(download(batch, "release"), "not_released")
-    repeat = post_file(batch_p)
+    repeat = post_file(five_invoices)
     expect repeat.status() == 200 and repeat.body == record_of(batch).body
 
     expect returned(post_batch(2, [("A-1", 4_000)])).is_empty()
@@ -639,27 +556,27 @@ test "a withdrawal needs a batch, and a reason of 1 to 200 characters" {
 
 test "a withdrawal frees the batch's number, even for the very same file" {
   with_limits(() => {
-    first = post_file(batch_p)
+    first = post_file(five_invoices)
     _ = withdraw(first)
     _ = set_limit("A-1", 18_000)
-    second = post_file(batch_p)
+    second = post_file(five_invoices)
     expect second.status() == 201 and second.text_at("id") != first.text_at("id")
     expect returned(second) == ["INV-5 AC01"] and returned(first) == ["INV-2 AM14", "INV-5 AC01"]
 
     power_loss()
     start([])
     expect withdraw(first).status() == 200 and used("A-1") == 18_000
-    repeat = post_file(batch_p)
+    repeat = post_file(five_invoices)
     expect repeat.status() == 200 and repeat.body == second.body
     expect is_conflict(post_batch(1, []), "number_used")
     expect listed("withdrawn") == [first.text_at("id")] and listed("held") == [second.text_at("id")]
-    expect download(first, "original").body == batch_p
+    expect download(first, "original").body == five_invoices
   })
 }
 
 test "a release is recorded once, and is final" {
   with_limits(() => {
-    file = batch_p.replace("\n", "\r\n")
+    file = five_invoices.replace("\n", "\r\n")
     batch = post_file(file)
     move_clock(1h)
     released = release(batch, by: bo())
@@ -691,7 +608,7 @@ test "a released batch has a release file, with plain line endings, which never 
 
   start_of_file = each("", "\u{feff}")
   with_limits(() => {
-    batch = post_file(start_of_file + batch_p.replace("\n", "\r\n"))
+    batch = post_file(start_of_file + five_invoices.replace("\n", "\r\n"))
     expect is_conflict(download(batch, "release"), "not_released")
 
     // INV-2 would fit now, but nothing is screened again.
@@ -739,7 +656,7 @@ test "a withdrawal during an upload changes which item is released" {
 
 test "a released batch's debits count until 168 hours after the release" {
   with_limits(() => {
-    batch = post_file(batch_p)
+    batch = post_file(five_invoices)
     move_clock(100h)
     released = release(batch)
 
@@ -784,7 +701,7 @@ test "setting the clock back doesn't let a batch be released once its room has b
 test "of a release and a withdrawal that race, just one wins" {
   delay = each(-5ms, 0ms, 5ms)  // so that each of the two gets to be first
   with_limits(() => {
-    batch = post_file(batch_p)
+    batch = post_file(five_invoices)
     (released, withdrawn) = simulate(only: [], () => {
       tasks.all(
         () => {
@@ -820,7 +737,7 @@ test "whatever fails, a decision is saved whole or not at all, and a retry makes
   set_time_limit(120s)
   is_release = each(true, false)
   with_limits(() => {
-    batch = post_file(batch_p)
+    batch = post_file(five_invoices)
     move_clock(100h)
     first = simulate(() => if is_release { release(batch) } else { withdraw(batch) })
     was_saved = status_of(batch) != "held"
@@ -851,23 +768,6 @@ test "the batches that have a status are listed in pages, newest first" {
     }
   })
 }
-
-fn close(account: Str, by: TestClient = ann()) -> Reply { by.delete("/accounts/{account}") }
-
-fn is_hidden(account: Str) -> Bool { ann().get("/accounts/{account}").status() == 404 }
-
-fn summary_rows(batch: Reply) -> List<Text> {
-  csv.rows(download(batch, "summary").body, ',')[1..].map(cells => cells.join(","))
-}
-
-// Both of its items fit, if both accounts are open.
-const two_invoices = """
-  HACME      00000001
-  DINV-1           A-1                 000000007000
-  DINV-2           B-2                 000000002000
-  T00002000000000000009000
-
-  """
 
 test "any operator can close an account, once, and that outlasts a power failure" {
   with_limits(() => {
@@ -1052,25 +952,6 @@ test "whatever fails, a closing that was answered is saved, and no debit is lost
   })
 }
 
-// A wrong file, the one that corrects it, and the client's next.
-fn wrong_file() -> Text { batch_file(1, [("A-1", 7_000)]) }
-fn corrected_file() -> Text { batch_file(1, [("A-1", 700)]) }
-fn next_file() -> Text { batch_file(2, [("A-1", 1)]) }
-
-fn with_key(client: TestClient, key: Str) -> TestClient {
-  client.with_header("idempotency-key", key)
-}
-
-fn post_with_key(file: Str, key: Str, by: TestClient = ann()) -> Reply {
-  with_key(by, key).post("/batches", file, :text)
-}
-
-fn is_repeat_of(reply: Reply, record: Reply) -> Bool {
-  reply.status() == 200 and reply.body == record.body
-}
-
-fn batch_count() -> Int { ann().get("/batches").int_at("batches.size") }
-
 test "a late retry with its key doesn't bring back a withdrawn batch" {
   with_limits(() => {
     first = post_with_key(wrong_file(), "k1")
@@ -1191,13 +1072,6 @@ test "an upload's key lasts for good, may be long, and is compared only with upl
   })
 }
 
-// A TestClient can't send a header that's empty, or send one twice.
-fn call_with_keys(route: Str, keys: [Str], body: Str) -> Reply {
-  var head = "{route} HTTP/1.1\r\nhost: 127.0.0.1\r\nauthorization: Bearer {token}\r\n"
-  for key in keys { head.add("idempotency-key: {key}\r\n") }
-  scenarios.write(route, "{head}content-length: {body.size}\r\n\r\n{body}", 5s)[0]
-}
-
 test "an upload refuses a key that's empty or sent twice, as other writes do" {
   keys: List<Str> = each([""], ["k1", "k2"], ["k1", "k1"])
   with_limits(() => {
@@ -1257,7 +1131,7 @@ test "on a full disk, an account stays open, a held batch expires, and /healthz 
   })
 }
 
-// What the last build without decisions saved, once it had been given those limits and P.
+// What the last build without decisions saved, given `with_limits` and `five_invoices`.
 const old_data = embed "../test/old_data/"
 const old_batch = "/batches/06647ab33791593264723b46e6c6a28f"
 const old_batch_screened_at = Moment.from_ms(1_799_328_015_815)
@@ -1286,7 +1160,7 @@ test "the accounts from before there were closings are open, and can be closed" 
 
 test "a batch from before there were keys can be given one" {
   with_old_data(() => {
-    expect is_repeat_of(post_with_key(batch_p, "k1"), ann().get(old_batch))
+    expect is_repeat_of(post_with_key(five_invoices, "k1"), ann().get(old_batch))
     expect is_conflict(post_with_key(next_file(), "k1"), "key_reused")
   })
 }
@@ -1298,8 +1172,8 @@ test "a batch from before decisions were recorded is released, and its debits en
     expect listed("released") == [batch.text_at("id")]
     expect release(batch).status() == 200 and record_of(batch).body == batch.body
     expect is_conflict(withdraw(batch), "released") and download(batch, "release").status() == 404
-    expect post_file(batch_p).body == batch.body
-    expect download(batch, "original").body == batch_p
+    expect post_file(five_invoices).body == batch.body
+    expect download(batch, "original").body == five_invoices
     expect returned(batch) == ["INV-2 AM14", "INV-5 AC01"]
     expect summary_rows(batch)
       == ["'A-1,2,10000,1,8000,10000,0,0", "'B-2,1,5000,0,0,5000,0,0", "'Z-9,0,0,1,100,,,"]
@@ -1320,18 +1194,6 @@ table Holder | id: Str {
 type Small = Int where 0 <= it <= 9
 type Days = Int where 1 <= it <= 7
 type Debits = List<(Holder, Small)> where it.size <= 4
-
-// Who sends a file again, and with what key. Both operators have a key k1.
-table Sender  | key: Str? {
-  no_key      | none
-  anns_first  | "k1"
-  anns_second | "k2"
-  bos_first   | "k1"
-}
-
-fn Sender.client(self) -> TestClient {
-  with_key(if self is :bos_first { bo() } else { ann() }, @key else return ann())
-}
 
 // A decision or a resend is for the batch that many back from the newest, counting round.
 type Action =
@@ -1386,7 +1248,7 @@ fn Model.pick(self, back: Small) -> Size { @batches.size - 1 - back % @batches.s
 // - In the model, files that have the same number are the same file.
 fn Model.upload(edit self, number: Int, debits: Debits, sender: Sender) {
   file = batch_file(number, debits.map(((holder, cents)) => (holder.id, Int(cents))))
-  reply = sender.client().post("/batches", file, :text)
+  reply = client_of(sender).post("/batches", file, :text)
   earlier = @keys.get(sender)
     else @batches.find_where(it => it.number == number and it.decision != "withdrawn")
   if sender.key is not none { @keys[sender] = earlier else @batches.size }
@@ -1578,16 +1440,16 @@ test "a full disk refuses just the writes that have something to save" (
   with_limits(() => {
     _ = Write.upload.request(0).send(ann())
     sent = last.0.request(last.1)
-    if is_retry { _ = sent.send(sender.client()) }
+    if is_retry { _ = sent.send(client_of(sender)) }
     for (write, form) in writes { _ = write.request(form).send(ann()) }
 
     before = stored_rows()
     set_disk_fault(:full, optional: true)
-    without_room = sent.send(sender.client())
+    without_room = sent.send(client_of(sender))
     expect stored_rows() == before
 
     set_disk_fault(:ok)
-    with_room = sent.send(sender.client())
+    with_room = sent.send(client_of(sender))
     if stored_rows() == before {
       expect (without_room.status(), without_room.body) == (with_room.status(), with_room.body)
     } else {
