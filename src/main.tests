@@ -1,19 +1,18 @@
 // These tests run the real server on a simulated network, disk and clock.
-import csv
 import json
 import tasks
 import server/scenarios {
-  Reply, TestClient, anonymous, as_user, checkpoint, count_files_containing, move_clock, power_loss,
+  Reply, TestClient, anonymous, as_user, checkpoint, count_files_containing, move_clock,
   served_routes, set_disk_fault, start, stored_rows, wait,
 }
 import server/two_worlds
 import ./layout
 import ./scenes/helpers {
   Sender, ann, batch_count, batch_file, bo, call_with_keys, client_of, close, corrected_file,
-  download, five_invoices, has_no_decision, is_conflict, is_hidden, is_repeat_of, listed, next_file,
-  operators, post_batch, post_file, post_with_key, record_of, release, returned, set_limit,
-  status_of, summary_rows, token, two_invoices, used, with_key, with_limits, with_server, withdraw,
-  wrong_file,
+  download, five_invoices, has_no_decision, is_bad_file, is_conflict, is_hidden, is_repeat_of,
+  listed, next_file, operators, post_batch, post_file, post_with_key, power_cycle, record_of,
+  release, returned, set_limit, status_of, summary_rows, token, two_invoices, used, with_key,
+  with_limits, with_server, withdraw, wrong_file,
 }
 
 with scenarios
@@ -23,7 +22,7 @@ test "an operator sets an account's limit" {
     expect set_limit("A-1", 500).int_at("limit_cents") == 500
     expect set_limit("A-1", 300).status() == 200
     expect ann().get("/accounts/A-1").int_at("available_cents") == 300
-    expect ann().get("/accounts/A-2").status() == 404
+    expect is_hidden("A-2")
     expect set_limit("A-1", -1).status() == 400
     expect set_limit("a-1", 500).status() == 400
     expect set_limit("A".repeat(21), 500).status() == 400
@@ -32,7 +31,8 @@ test "an operator sets an account's limit" {
 
 test "only an operator can see or change anything" {
   with_server(() => {
-    id = post_batch(1, []).text_at("id")
+    batch = post_batch(1, [])
+    id = batch.text_at("id")
     for stranger in [anonymous(), anonymous().with_header("authorization", "Bearer a-guess")] {
       for path in [
         "/accounts/A",
@@ -46,11 +46,11 @@ test "only an operator can see or change anything" {
         expect stranger.get(path).status() == 401
       }
 
-      expect stranger.post("/batches", batch_file(2, []), :text).status() == 401
-      expect stranger.post("/batches/{id}/release", "").status() == 401
-      expect stranger.post("/batches/{id}/withdraw", `{"reason":"none"}`).status() == 401
+      expect post_file(batch_file(2, []), by: stranger).status() == 401
+      expect release(batch, by: stranger).status() == 401
+      expect withdraw(batch, by: stranger).status() == 401
       expect stranger.put("/accounts/A", `{"limit_cents":5}`).status() == 401
-      expect stranger.delete("/accounts/A").status() == 401
+      expect close("A", by: stranger).status() == 401
     }
   })
 }
@@ -93,10 +93,9 @@ test "a batch is screened, and its record and files outlast a power failure" {
     expect batch.json_at("totals")
       == `{"accepted_count":2,"accepted_cents":100,"rejected_count":2,"rejected_cents":85}`
 
-    power_loss()
-    start([])
+    power_cycle()
     expect used("A") == 100
-    expect ann().get("/batches/{batch.text_at("id")}").body == batch.body
+    expect record_of(batch).body == batch.body
     expect download(batch, "original").body == file
     expect returned(batch) == ["I1 AC01", "I2 AM14"]
     expect download(batch, "return").contains("ACME-00000007-return.txt")
@@ -108,12 +107,12 @@ test "a record says who first sent the batch, and when" {
   with_server(() => {
     file = batch_file(1, [])
     move_clock(50h)
-    batch = bo().post("/batches", file, :text)
+    batch = post_file(file, by: bo())
     expect batch.text_at("operator") == "bo"
     expect batch.text_at("screened_at").starts_with("2027-03-03T11:00:0")
 
     move_clock(1h)
-    expect post_file(file).body == batch.body
+    expect is_repeat_of(post_file(file), batch)
     expect post_batch(2, []).text_at("operator") == "ann"
   })
 }
@@ -127,16 +126,8 @@ test "the summary has each account's totals, as they were when the batch was scr
     _ = set_limit("B", 500)
     _ = post_batch(3, [("B", 1)])
 
-    sheet = download(batch, "summary")
-    expect sheet.header("content-type") == "text/csv; charset=utf-8"
-    expect csv.rows(sheet.body, ',').map(cells => cells.join(",")) == [
-      "account,accepted_count,accepted_cents,rejected_count,rejected_cents,"
-        + "limit_cents,used_before_cents,available_after_cents",
-      "'007,1,9,0,0,50,0,41",
-      "B,2,80,1,80,100,15,5",
-      "C,0,0,1,5,,,",
-    ]
-
+    expect download(batch, "summary").header("content-type") == "text/csv; charset=utf-8"
+    expect summary_rows(batch) == ["'007,1,9,0,0,50,0,41", "B,2,80,1,80,100,15,5", "C,0,0,1,5,,,"]
     expect ann().get("/batches/nothing/summary").status() == 404
   })
 }
@@ -144,8 +135,7 @@ test "the summary has each account's totals, as they were when the batch was scr
 test "the summary keeps a spreadsheet from taking an account for a date, a number or a formula" {
   account = each("MAR-1", "1-MAR", "SEPT2", "1-2", "007", "1E5", "TRUE", "-A")
   with_server(() => {
-    sheet = download(post_batch(1, [(account, 5)]), "summary")
-    expect csv.rows(sheet.body, ',')[1][0] == "'{account}"
+    expect summary_rows(post_batch(1, [(account, 5)])) == ["'{account},0,0,1,5,,,"]
   })
 }
 
@@ -166,7 +156,7 @@ test "earlier batches count for seven days" {
     expect returned(post_batch(1, [("A", 60)])).is_empty()
     move_clock(167h + 59m)
     expect returned(post_batch(2, [("A", 41), ("A", 40)])) == ["I0 AM14"]
-    expect set_limit("A", 99).text_at("error") == "limit_too_low"
+    expect is_conflict(set_limit("A", 99), "limit_too_low")
     move_clock(1m)
     expect used("A") == 40
     expect set_limit("A", 99).int_at("available_cents") == 59
@@ -276,7 +266,7 @@ test "the error for anything after the trailer names the line that follows it" {
       (file.replace("\nD", "\nT"), "line 2 {wants_item}"),
     ] {
       refusal = post_file(bad)
-      expect refusal.status() == 422 and refusal.text_at("error") == "malformed"
+      expect is_bad_file(refusal, "malformed")
       expect refusal.text_at("message") == message
     }
 
@@ -289,9 +279,8 @@ test "a batch is applied once, however often it's sent" {
     _ = set_limit("A", 100)
     file = batch_file(1, [("A", 10)])
     first = post_file(file)
-    repeat = post_file(file)
-    expect repeat.status() == 200 and repeat.body == first.body
-    expect post_batch(1, [("A", 11)]).text_at("error") == "number_used"
+    expect is_repeat_of(post_file(file), first)
+    expect is_conflict(post_batch(1, [("A", 11)]), "number_used")
     expect used("A") == 10
 
     // Each client has its own numbers.
@@ -324,8 +313,7 @@ test "many batches that arrive together are all screened, though each affects th
     set_disk_fault(:ok)
     expect batches.map(batch => batch.status()) == List.filled(12, 201)
 
-    power_loss()
-    start([])
+    power_cycle()
     expect batches.map(batch => returned(batch)).sorted_by(lines => lines.size)
       == List.filled_by(12, turn => List.filled_by(turn + 1, index => "I{index} AM14"))
   })
@@ -391,7 +379,8 @@ test "a limit that's lowered during an upload is either refused or obeyed" {
     if lowered.status() == 200 {
       expect used("A") == 0 and returned(batch) == ["I0 AM14"]
     } else {
-      expect lowered.status() == 409 and used("A") == 60 and returned(batch).is_empty()
+      expect is_conflict(lowered, "limit_too_low")
+      expect used("A") == 60 and returned(batch).is_empty()
     }
   })
 }
@@ -502,8 +491,7 @@ test "a batch that's still held after 168 hours has expired" {
     expect listed("expired") == [batch.text_at("id")] and listed("held").is_empty()
     expect is_conflict(release(batch), "expired")
     expect is_conflict(download(batch, "release"), "not_released")
-    repeat = post_file(five_invoices)
-    expect repeat.status() == 200 and repeat.body == record_of(batch).body
+    expect is_repeat_of(post_file(five_invoices), record_of(batch))
 
     expect returned(post_batch(2, [("A-1", 4_000)])).is_empty()
     expect withdraw(batch).text_at("status") == "withdrawn" and used("A-1") == 4_000
@@ -528,10 +516,8 @@ test "a withdrawal ends its own batch's debits, and changes nothing else" {
     expect withdrawn.text_at("reason") == "wrong file" and withdrawn.text_at("operator") == "ann"
     expect used("A-1") == 3_000
 
-    power_loss()
-    start([])
-    repeat = withdraw(first, "another reason")
-    expect repeat.status() == 200 and repeat.body == withdrawn.body and used("A-1") == 3_000
+    power_cycle()
+    expect is_repeat_of(withdraw(first, "another reason"), withdrawn) and used("A-1") == 3_000
     expect is_conflict(release(first), "withdrawn")
     expect is_conflict(download(first, "release"), "not_released")
     expect status_of(second) == "held" and returned(third) == ["I0 AM14"]
@@ -563,11 +549,9 @@ test "a withdrawal frees the batch's number, even for the very same file" {
     expect second.status() == 201 and second.text_at("id") != first.text_at("id")
     expect returned(second) == ["INV-5 AC01"] and returned(first) == ["INV-2 AM14", "INV-5 AC01"]
 
-    power_loss()
-    start([])
+    power_cycle()
     expect withdraw(first).status() == 200 and used("A-1") == 18_000
-    repeat = post_file(five_invoices)
-    expect repeat.status() == 200 and repeat.body == second.body
+    expect is_repeat_of(post_file(five_invoices), second)
     expect is_conflict(post_batch(1, []), "number_used")
     expect listed("withdrawn") == [first.text_at("id")] and listed("held") == [second.text_at("id")]
     expect download(first, "original").body == five_invoices
@@ -586,12 +570,11 @@ test "a release is recorded once, and is final" {
     expect released.text_at("screened_at") == batch.text_at("screened_at")
     expect used("A-1") == 10_000 and used("B-2") == 5_000
 
-    power_loss()
-    start([])
-    repeat = release(batch)
-    expect repeat.status() == 200 and repeat.body == released.body
+    power_cycle()
+    expect is_repeat_of(release(batch), released)
     expect is_conflict(withdraw(batch), "released") and used("A-1") == 10_000
-    expect post_file(file).body == released.body and is_conflict(post_batch(1, []), "number_used")
+    expect is_repeat_of(post_file(file), released)
+    expect is_conflict(post_batch(1, []), "number_used")
     expect ann().post("/batches/nothing/release", "").status() == 404
   })
 }
@@ -617,8 +600,7 @@ test "a released batch has a release file, with plain line endings, which never 
     expect download(batch, "release").body == expected
     expect download(batch, "release").contains("ACME-00000001-release.txt")
 
-    power_loss()
-    start([])
+    power_cycle()
     move_clock(1_000h)
     expect download(batch, "release").body == expected
     expect ann().get("/batches/nothing/release").status() == 404
@@ -647,8 +629,7 @@ test "a withdrawal during an upload changes which item is released" {
 
     set_disk_fault(:ok)
     _ = release(batch)
-    power_loss()
-    start([])
+    power_cycle()
     expect returned(batch) == ["I1 AM14"] and used("A-1") == 7_000
     expect download(batch, "release").body == batch_file(2, [("A-1", 7_000)])
   })
@@ -666,7 +647,7 @@ test "a released batch's debits count until 168 hours after the release" {
       expect used("A-1") == 10_000
       expect returned(post_batch(2 + number, [("A-1", 1)])) == ["I0 AM14"]
       expect is_conflict(set_limit("A-1", 9_999), "limit_too_low")
-      expect release(batch).body == released.body
+      expect is_repeat_of(release(batch), released)
     }
 
     move_clock(1m)
@@ -777,8 +758,7 @@ test "any operator can close an account, once, and that outlasts a power failure
     expect closed.status() == 204 and closed.body == ""
     expect is_hidden("A-1") and close("A-1").status() == 404
 
-    power_loss()
-    start([])
+    power_cycle()
     expect is_hidden("A-1") and close("A-1").status() == 404
     for unknown in ["Z-9", "b-2", "B".repeat(21)] { expect close(unknown).status() == 404 }
     expect ann().get("/accounts/B-2").int_at("limit_cents") == 5_000
@@ -829,8 +809,7 @@ test "a batch from before a closing is released whole, and the account stays clo
   with_limits(() => {
     batch = post_file(two_invoices)
     _ = close("A-1")
-    repeat = post_file(two_invoices)
-    expect repeat.status() == 200 and repeat.body == batch.body
+    expect is_repeat_of(post_file(two_invoices), batch)
     expect release(batch).status() == 200 and download(batch, "release").body == two_invoices
     expect is_hidden("A-1") and returned(post_batch(2, [("A-1", 1)])) == ["I0 AC01"]
   })
@@ -844,8 +823,7 @@ test "setting a limit opens an account again, and what was rejected stays reject
     opened = set_limit("A-1", 3_000)
     expect opened.status() == 200 and opened.int_at("available_cents") == 3_000
 
-    power_loss()
-    start([])
+    power_cycle()
     expect returned(post_batch(2, [("A-1", 3_000), ("A-1", 1)])) == ["I1 AM14"]
     expect returned(batch) == ["INV-1 AC01"]
   })
@@ -958,8 +936,7 @@ test "a late retry with its key doesn't bring back a withdrawn batch" {
     withdrawn = withdraw(first)
     expect first.status() == 201 and withdrawn.text_at("status") == "withdrawn"
 
-    power_loss()
-    start([])
+    power_cycle()
     expect is_repeat_of(post_with_key(wrong_file(), "k1"), withdrawn)
     expect used("A-1") == 0 and batch_count() == 1
     expect post_with_key(corrected_file(), "k2").status() == 201
@@ -981,7 +958,7 @@ test "an operator's key is for one file, and another operator may use the same k
 test "a refused upload uses up no key, and a withdrawn file is new under a new key or none" {
   with_limits(() => {
     refusal = post_with_key(wrong_file().replace("T00001", "T00002"), "k1")
-    expect refusal.status() == 422 and refusal.text_at("error") == "count_mismatch"
+    expect is_bad_file(refusal, "count_mismatch")
     first = post_with_key(wrong_file(), "k1")
     expect is_conflict(post_with_key(corrected_file(), "k2"), "number_used")
     _ = withdraw(first)
@@ -1150,8 +1127,7 @@ fn with_old_data(scenario: fn()) {
 test "the accounts from before there were closings are open, and can be closed" {
   with_old_data(() => {
     expect close("A-1").status() == 204
-    power_loss()
-    start([])
+    power_cycle()
     expect is_hidden("A-1") and used("B-2") == 5_000
     expect returned(post_batch(2, [("A-1", 0), ("B-2", 0)])) == ["I0 AC01"]
     expect set_limit("A-1", 10_000).int_at("used_cents") == 10_000
@@ -1172,7 +1148,7 @@ test "a batch from before decisions were recorded is released, and its debits en
     expect listed("released") == [batch.text_at("id")]
     expect release(batch).status() == 200 and record_of(batch).body == batch.body
     expect is_conflict(withdraw(batch), "released") and download(batch, "release").status() == 404
-    expect post_file(five_invoices).body == batch.body
+    expect is_repeat_of(post_file(five_invoices), batch)
     expect download(batch, "original").body == five_invoices
     expect returned(batch) == ["INV-2 AM14", "INV-5 AC01"]
     expect summary_rows(batch)
@@ -1248,7 +1224,7 @@ fn Model.pick(self, back: Small) -> Size { @batches.size - 1 - back % @batches.s
 // - In the model, files that have the same number are the same file.
 fn Model.upload(edit self, number: Int, debits: Debits, sender: Sender) {
   file = batch_file(number, debits.map(((holder, cents)) => (holder.id, Int(cents))))
-  reply = client_of(sender).post("/batches", file, :text)
+  reply = post_file(file, by: client_of(sender))
   earlier = @keys.get(sender)
     else @batches.find_where(it => it.number == number and it.decision != "withdrawn")
   if sender.key is not none { @keys[sender] = earlier else @batches.size }
@@ -1335,10 +1311,7 @@ test "limits, closings, batches, decisions and power cuts over several weeks agr
           move_clock(24h * days)
           model.day += days
         }
-        :power_cut => {
-          power_loss()
-          start([])
-        }
+        :power_cut => power_cycle()
       }
 
       // Every upload that had a key is retried after every step.
@@ -1418,8 +1391,7 @@ test "whatever was done meanwhile, a write that's retried with its key changes n
     }
 
     move_clock(23h)
-    power_loss()
-    start([])
+    power_cycle()
     before = stored_rows()
     for (sent, client) in done {
       expect sent.send(client).status() is 200 | 204

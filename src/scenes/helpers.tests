@@ -1,7 +1,7 @@
 // What the scenes share. A scene runs the real server on a simulated network, disk and clock.
 import csv
 import json
-import server/scenarios { Reply, TestClient, as_user }
+import server/scenarios { Reply, TestClient, as_user, power_loss, start }
 import ../main
 
 // The server and its operators
@@ -18,6 +18,12 @@ pub fn with_limits(scenario: fn()) {
     _ = set_limit("B-2", 5_000)
     scenario()
   })
+}
+
+// Cuts the power, which loses whatever wasn't synced, and starts the server again.
+pub fn power_cycle() {
+  power_loss()
+  start([])
 }
 
 pub fn ann() -> TestClient {
@@ -96,14 +102,14 @@ pub const five_invoices = """
 
 // Uploads and decisions
 
-pub fn post_file(file: Str) -> Reply { ann().post("/batches", file, :text) }
+pub fn post_file(file: Str, by: TestClient = ann()) -> Reply { by.post("/batches", file, :text) }
 
 pub fn post_batch(number: Int, debits: [(Str, Int)]) -> Reply {
   post_file(batch_file(number, debits))
 }
 
 pub fn post_with_key(file: Str, key: Str, by: TestClient = ann()) -> Reply {
-  with_key(by, key).post("/batches", file, :text)
+  post_file(file, by: with_key(by, key))
 }
 
 // A TestClient can't send a header that's empty, or send one twice.
@@ -139,8 +145,13 @@ pub fn returned(batch: Reply) -> List<Text> {
     .map(line => "{line[1..17].trim()} {line[49..]}")
 }
 
+// The rows of a batch's summary, once its headings have been checked.
 pub fn summary_rows(batch: Reply) -> List<Text> {
-  csv.rows(download(batch, "summary").body, ',')[1..].map(cells => cells.join(","))
+  rows = csv.rows(download(batch, "summary").body, ',').map(cells => cells.join(","))
+  expect rows[0]
+    == "account,accepted_count,accepted_cents,rejected_count,rejected_cents,"
+      + "limit_cents,used_before_cents,available_after_cents"
+  copy rows[1..]
 }
 
 pub fn batch_count() -> Int { ann().get("/batches").int_at("batches.size") }
@@ -159,6 +170,10 @@ pub fn is_conflict(reply: Reply, code: Str) -> Bool {
 
 pub fn is_repeat_of(reply: Reply, record: Reply) -> Bool {
   reply.status() == 200 and reply.body == record.body
+}
+
+pub fn is_bad_file(reply: Reply, code: Str) -> Bool {
+  reply.status() == 422 and reply.text_at("error") == code
 }
 
 pub fn has_no_decision(batch: Reply) -> Bool {
