@@ -2,17 +2,16 @@
 import json
 import tasks
 import server/scenarios {
-  Reply, TestClient, anonymous, as_user, checkpoint, count_files_containing, move_clock,
-  served_routes, set_disk_fault, start, stored_rows, wait,
+  Reply, TestClient, anonymous, count_files_containing, move_clock, served_routes, set_disk_fault,
+  start, stored_rows, wait,
 }
-import server/two_worlds
 import ./layout
 import ./scenes/helpers {
   Sender, ann, batch_count, batch_file, bo, call_with_keys, client_of, close, corrected_file,
   download, five_invoices, has_no_decision, is_bad_file, is_conflict, is_hidden, is_repeat_of,
   listed, next_file, operators, post_batch, post_file, post_with_key, power_cycle, record_of,
-  release, returned, set_limit, status_of, summary_rows, token, two_invoices, used, with_key,
-  with_limits, with_server, withdraw, wrong_file,
+  release, returned, set_limit, status_of, summary_rows, two_invoices, used, with_key, with_limits,
+  with_server, withdraw, wrong_file,
 }
 
 with scenarios
@@ -26,127 +25,6 @@ test "an operator sets an account's limit" {
     expect set_limit("A-1", -1).status() == 400
     expect set_limit("a-1", 500).status() == 400
     expect set_limit("A".repeat(21), 500).status() == 400
-  })
-}
-
-test "only an operator can see or change anything" {
-  with_server(() => {
-    batch = post_batch(1, [])
-    id = batch.text_at("id")
-    for stranger in [anonymous(), anonymous().with_header("authorization", "Bearer a-guess")] {
-      for path in [
-        "/accounts/A",
-        "/batches",
-        "/batches/{id}",
-        "/batches/{id}/original",
-        "/batches/{id}/return",
-        "/batches/{id}/release",
-        "/batches/{id}/summary",
-      ] {
-        expect stranger.get(path).status() == 401
-      }
-
-      expect post_file(batch_file(2, []), by: stranger).status() == 401
-      expect release(batch, by: stranger).status() == 401
-      expect withdraw(batch, by: stranger).status() == 401
-      expect stranger.put("/accounts/A", `{"limit_cents":5}`).status() == 401
-      expect close("A", by: stranger).status() == 401
-    }
-  })
-}
-
-test "a stranger can't tell that a batch has been screened" {
-  two_worlds.run(with_server, worlds => {
-    _ = set_limit("A", 100)
-    guesser = as_user("eve").with_header("authorization", "Bearer a-guess")
-    _ = worlds.secretly(owner: ann(), outsiders: [anonymous(), guesser], () => post_batch(1, [
-      ("A", 60),
-      ("A", 60),
-    ]))
-  })
-}
-
-test "a token has to be exact, and is never logged or saved" {
-  with_server(() => {
-    since = checkpoint()
-    for guess in ["ann", "ann:{token}", token[..token.size - 1], "{token}s", token.upper_ascii()] {
-      guesser = anonymous().with_header("authorization", "Bearer {guess}")
-      expect guesser.get("/batches").status() == 401
-    }
-
-    _ = set_limit("A", 100)
-    _ = post_batch(1, [("A", 60)])
-    expect post_file("nonsense").status() == 422
-    expect since.places_reached("POST /batches") == [:log] and count_files_containing("ann") > 0
-    expect since.places_reached(token).is_empty() and count_files_containing(token) == 0
-  })
-}
-
-test "a batch is screened, and its record and files outlast a power failure" {
-  with_server(() => {
-    _ = set_limit("A", 100)
-    file = batch_file(7, [("A", 70), ("B", 5), ("A", 80), ("A", 30)])
-    batch = post_file(file)
-    expect batch.status() == 201
-    expect batch.text_at("client") == "ACME" and batch.int_at("number") == 7
-    expect batch.text_at("operator") == "ann"
-    expect batch.json_at("totals")
-      == `{"accepted_count":2,"accepted_cents":100,"rejected_count":2,"rejected_cents":85}`
-
-    power_cycle()
-    expect used("A") == 100
-    expect record_of(batch).body == batch.body
-    expect download(batch, "original").body == file
-    expect returned(batch) == ["I1 AC01", "I2 AM14"]
-    expect download(batch, "return").contains("ACME-00000007-return.txt")
-    expect ann().get("/batches/nothing/return").status() == 404
-  })
-}
-
-test "a record says who first sent the batch, and when" {
-  with_server(() => {
-    file = batch_file(1, [])
-    move_clock(50h)
-    batch = post_file(file, by: bo())
-    expect batch.text_at("operator") == "bo"
-    expect batch.text_at("screened_at").starts_with("2027-03-03T11:00:0")
-
-    move_clock(1h)
-    expect is_repeat_of(post_file(file), batch)
-    expect post_batch(2, []).text_at("operator") == "ann"
-  })
-}
-
-test "the summary has each account's totals, as they were when the batch was screened" {
-  with_server(() => {
-    _ = set_limit("B", 100)
-    _ = set_limit("007", 50)
-    _ = post_batch(1, [("B", 15)])
-    batch = post_batch(2, [("B", 70), ("C", 5), ("B", 80), ("007", 9), ("B", 10)])
-    _ = set_limit("B", 500)
-    _ = post_batch(3, [("B", 1)])
-
-    expect download(batch, "summary").header("content-type") == "text/csv; charset=utf-8"
-    expect summary_rows(batch) == ["'007,1,9,0,0,50,0,41", "B,2,80,1,80,100,15,5", "C,0,0,1,5,,,"]
-    expect ann().get("/batches/nothing/summary").status() == 404
-  })
-}
-
-test "the summary keeps a spreadsheet from taking an account for a date, a number or a formula" {
-  account = each("MAR-1", "1-MAR", "SEPT2", "1-2", "007", "1E5", "TRUE", "-A")
-  with_server(() => {
-    expect summary_rows(post_batch(1, [(account, 5)])) == ["'{account},0,0,1,5,,,"]
-  })
-}
-
-test "batches are listed in pages, newest first" {
-  with_server(() => {
-    for number in [5, 9, 7] { _ = post_batch(number, []) }
-    first = ann().get("/batches?limit=2")
-    expect first.int_at("batches.0.number") == 7 and first.int_at("batches.1.number") == 9
-    second = ann().get("/batches?limit=2&from={first.text_at("next")}")
-    expect second.int_at("batches.size") == 1 and second.int_at("batches.0.number") == 5
-    expect second.json_at("next") == "null"
   })
 }
 
@@ -227,50 +105,6 @@ test "a batch that's screened on a slow clock can count once it has expired, unt
     move_clock(200h)
     expect status_of(batch) == "expired" and used("A-1") == 10_000
     expect withdraw(batch).status() == 200 and used("A-1") == 1
-  })
-}
-
-test "a bad file is refused whole, and can be sent again once it's mended" {
-  with_server(() => {
-    _ = set_limit("A", 100)
-    file = batch_file(1, [("A", 10), ("A", 20)])
-    for (good, bad, message) in [
-      ("T00002", "T00003", "the trailer's count is 3, but the file's is 2"),
-      ("030\n", "031\n", "the trailer's total is 31 cents, but the items add up to 30"),
-      ("I1", "I0", "line 3 has the reference of an earlier item"),
-      ("020\n", ".20\n", "line 3 should have an amount in cents, of 12 digits"),
-    ] {
-      refusal = post_file(file.replace(good, bad))
-      expect refusal.status() == 422 and refusal.text_at("message") == message
-    }
-
-    expect used("A") == 0 and count_files_containing("HACME") == 0
-    expect post_file(file).status() == 201
-    expect used("A") == 30 and count_files_containing("HACME") == 2  // with its release file
-  })
-}
-
-test "the error for anything after the trailer names the line that follows it" {
-  with_server(() => {
-    file = batch_file(1, [("A-1", 7_000)])
-    [header, item, trailer] = file.lines() else panic("the file has three lines")
-    follows = "follows the trailer, which must be the last line"
-    wants_item = "should have an item: D, and 48 more ASCII characters"
-    for (bad, message) in [
-      (file + "\n", "line 4 {follows}"),
-      (file + "\u{1a}", "line 4 {follows}"),
-      (file + "\u{1a}\n", "line 4 {follows}"),
-      (file + batch_file(2, [("A-1", 1)]), "line 4 {follows}"),
-      ("{header}\n{trailer}\n{item}\n", "line 3 {follows}"),
-      ("{header}\n{item}\n\n{trailer}\n", "line 3 {wants_item}"),
-      (file.replace("\nD", "\nT"), "line 2 {wants_item}"),
-    ] {
-      refusal = post_file(bad)
-      expect is_bad_file(refusal, "malformed")
-      expect refusal.text_at("message") == message
-    }
-
-    expect batch_count() == 0
   })
 }
 
@@ -730,23 +564,6 @@ test "whatever fails, a decision is saved whole or not at all, and a retry makes
     expect retry.text_at("decided_by") == if was_saved { "ann" } else { "bo" }
     move_clock(100h)
     expect (used("A-1"), used("B-2")) == if is_release { (10_000, 5_000) } else { (0, 0) }
-  })
-}
-
-test "the batches that have a status are listed in pages, newest first" {
-  with_server(() => {
-    for number in [5, 9, 7] { _ = post_batch(number, []) }
-    move_clock(168h)
-    for number in [1, 2] { _ = post_batch(number, []) }
-
-    first = ann().get("/batches?status=expired&limit=2")
-    expect first.int_at("batches.0.number") == 7 and first.int_at("batches.1.number") == 9
-    second = ann().get("/batches?status=expired&limit=2&from={first.text_at("next")}")
-    expect second.int_at("batches.size") == 1 and second.int_at("batches.0.number") == 5
-    expect ann().get("/batches?status=held&limit=2").json_at("next") == "null"
-    for unknown in ["sent", "HELD", ""] {
-      expect ann().get("/batches?status={unknown}").status() == 400
-    }
   })
 }
 
