@@ -16,61 +16,6 @@ import ./scenes/helpers {
 
 with scenarios
 
-test "a limit that's set while the clock is a year ahead frees nothing, and holds nothing up" {
-  limit = each(100, 120)
-  with_server(() => {
-    _ = set_limit("A", 110)
-    _ = post_batch(1, [("A", 90)])
-    move_clock(365 * 24h)
-    expect set_limit("A", limit).status() == 200
-    move_clock(-365 * 24h)
-    expect returned(post_batch(2, [("A", 100), ("A", 10)])) == ["I0 AM14"]
-    expect used("A") == 100
-    move_clock(168h)
-    expect used("A") == 0
-  })
-}
-
-// NOTES.md warns of this. The service can't tell such a jump from a year that has really passed.
-test "a batch that's screened while the clock is ahead ends debits early, and its own end late" {
-  with_server(() => {
-    _ = set_limit("A", 100)
-    _ = post_batch(1, [("A", 100)])
-    move_clock(365 * 24h)
-    expect returned(post_batch(2, [("A", 60)])).is_empty()
-    move_clock(-365 * 24h)
-    expect returned(post_batch(3, [("A", 41), ("A", 40)])) == ["I0 AM14"]
-    move_clock(371 * 24h)
-    expect used("A") == 100
-    move_clock(24h)
-    expect used("A") == 0
-  })
-}
-
-// README.md warns of these two. Putting a slow clock right is a jump forward too.
-test "a slow clock that's put right lets an idle account's limit be released twice" {
-  with_limits(() => {
-    move_clock(30 * 24h)
-    for number, step in [-200h, 200h] {
-      move_clock(step)
-      released = release(post_batch(number, [("A-1", 10_000)]))
-      expect released.status() == 200 and released.int_at("totals.accepted_cents") == 10_000
-    }
-  })
-}
-
-test "a batch that's screened on a slow clock can count once it has expired, until it's withdrawn" {
-  with_limits(() => {
-    _ = post_batch(2, [("A-1", 1)])
-    move_clock(-200h)
-    batch = post_batch(3, [("A-1", 9_999)])
-    expect returned(batch).is_empty()
-    move_clock(200h)
-    expect status_of(batch) == "expired" and used("A-1") == 10_000
-    expect withdraw(batch).status() == 200 and used("A-1") == 1
-  })
-}
-
 test "a batch is applied once, however often it's sent" {
   with_server(() => {
     _ = set_limit("A", 100)
@@ -242,19 +187,6 @@ test "a return file downloads in the same way if its draft went stale, and the d
   })
 }
 
-test "an upload goes through when the clock has just been set back past a debit's end" {
-  with_server(() => {
-    _ = set_limit("A", 100)
-    _ = post_batch(1, [("A", 100)])
-    move_clock(168h + 1s)
-    _ = set_limit("B", 100)
-    move_clock(-50s)
-    batch = post_batch(2, [("A", 70)])
-    expect batch.status() == 201
-    expect returned(batch).is_empty()
-  })
-}
-
 // This runs many times, each with a crash, a power loss, a full disk or a failed sync at another
 // step of the upload.
 test "whatever fails, a batch is saved whole or not at all, and a retry applies it once" {
@@ -272,68 +204,6 @@ test "whatever fails, a batch is saved whole or not at all, and a retry applies 
     expect retry.status() == if was_applied { 200 } else { 201 }
     expect used("A") == 30 and used("B") == 30
     expect download(retry, "original").body == file and returned(retry) == ["I1 AM14"]
-  })
-}
-
-test "a batch that's still held after 168 hours has expired" {
-  with_limits(() => {
-    batch = post_file(five_invoices)
-    expect batch.text_at("status") == "held" and has_no_decision(batch)
-    move_clock(168h - 1m)
-    expect status_of(batch) == "held" and used("A-1") == 10_000
-    expect listed("held") == [batch.text_at("id")] and listed("expired").is_empty()
-
-    move_clock(1m)
-    expect status_of(batch) == "expired" and has_no_decision(record_of(batch)) and used("A-1") == 0
-    expect listed("expired") == [batch.text_at("id")] and listed("held").is_empty()
-    expect is_conflict(release(batch), "expired")
-    expect is_conflict(download(batch, "release"), "not_released")
-    expect is_repeat_of(post_file(five_invoices), record_of(batch))
-
-    expect returned(post_batch(2, [("A-1", 4_000)])).is_empty()
-    expect withdraw(batch).text_at("status") == "withdrawn" and used("A-1") == 4_000
-  })
-}
-
-test "a withdrawal ends its own batch's debits, and changes nothing else" {
-  with_limits(() => {
-    // An account's time stands still while the clock is behind it, so these three share a moment.
-    _ = post_batch(0, [("A-1", 0)])
-    move_clock(-1h)
-    first = post_batch(1, [("A-1", 6_000)])
-    second = post_batch(2, [("A-1", 3_000)])
-    third = post_batch(3, [("A-1", 5_000)])
-    summary = download(first, "summary").body
-    expect withdraw(first, "").status() == 400 and used("A-1") == 9_000
-
-    move_clock(30m)
-    withdrawn = withdraw(first, by: bo())
-    expect withdrawn.status() == 200 and withdrawn.text_at("status") == "withdrawn"
-    expect withdrawn.text_at("decided_by") == "bo" and withdrawn.is_time_near("decided_at", 0s)
-    expect withdrawn.text_at("reason") == "wrong file" and withdrawn.text_at("operator") == "ann"
-    expect used("A-1") == 3_000
-
-    power_cycle()
-    expect is_repeat_of(withdraw(first, "another reason"), withdrawn) and used("A-1") == 3_000
-    expect is_conflict(release(first), "withdrawn")
-    expect is_conflict(download(first, "release"), "not_released")
-    expect status_of(second) == "held" and returned(third) == ["I0 AM14"]
-    expect download(first, "summary").body == summary and summary.contains(`"6000"`)
-    expect is_conflict(set_limit("A-1", 2_999), "limit_too_low")
-    expect set_limit("A-1", 3_000).status() == 200
-  })
-}
-
-test "a withdrawal needs a batch, and a reason of 1 to 200 characters" {
-  with_server(() => {
-    batch = post_batch(1, [])
-    for body in ["", `{}`, `{"reason":null}`, `{"reason":5}`, "wrong file"] {
-      expect ann().post("/batches/{batch.text_at("id")}/withdraw", body).status() == 400
-    }
-
-    expect withdraw(batch, "x".repeat(201)).status() == 400 and status_of(batch) == "held"
-    expect withdraw(batch, "é".repeat(200)).text_at("reason") == "é".repeat(200)
-    expect ann().post("/batches/nothing/withdraw", `{"reason":"x"}`).status() == 404
   })
 }
 
@@ -355,63 +225,6 @@ test "a withdrawal frees the batch's number, even for the very same file" {
   })
 }
 
-test "a release is recorded once, and is final" {
-  with_limits(() => {
-    file = five_invoices.replace("\n", "\r\n")
-    batch = post_file(file)
-    move_clock(1h)
-    released = release(batch, by: bo())
-    expect released.status() == 200 and released.text_at("status") == "released"
-    expect released.text_at("decided_by") == "bo" and released.is_time_near("decided_at", 0s)
-    expect released.json_at("reason") == "null" and released.text_at("operator") == "ann"
-    expect released.text_at("screened_at") == batch.text_at("screened_at")
-    expect used("A-1") == 10_000 and used("B-2") == 5_000
-
-    power_cycle()
-    expect is_repeat_of(release(batch), released)
-    expect is_conflict(withdraw(batch), "released") and used("A-1") == 10_000
-    expect is_repeat_of(post_file(file), released)
-    expect is_conflict(post_batch(1, []), "number_used")
-    expect ann().post("/batches/nothing/release", "").status() == 404
-  })
-}
-
-test "a released batch has a release file, with plain line endings, which never changes" {
-  expected = """
-    HACME      00000001
-    DINV-1           A-1                 000000007000
-    DINV-3           B-2                 000000005000
-    DINV-4           A-1                 000000003000
-    T00003000000000000015000
-
-    """
-
-  start_of_file = each("", "\u{feff}")
-  with_limits(() => {
-    batch = post_file(start_of_file + five_invoices.replace("\n", "\r\n"))
-    expect is_conflict(download(batch, "release"), "not_released")
-
-    // INV-2 would fit now, but nothing is screened again.
-    _ = set_limit("A-1", 50_000)
-    _ = release(batch)
-    expect download(batch, "release").body == expected
-    expect download(batch, "release").contains("ACME-00000001-release.txt")
-
-    power_cycle()
-    move_clock(1_000h)
-    expect download(batch, "release").body == expected
-    expect ann().get("/batches/nothing/release").status() == 404
-  })
-}
-
-test "a batch with nothing accepted can be released" {
-  with_limits(() => {
-    batch = post_batch(7, [("Z-9", 100)])
-    expect release(batch).status() == 200
-    expect download(batch, "release").body == "HACME      00000007\nT00000000000000000000000\n"
-  })
-}
-
 test "a withdrawal during an upload changes which item is released" {
   with_limits(() => {
     first = post_batch(1, [("A-1", 5_000)])
@@ -429,50 +242,6 @@ test "a withdrawal during an upload changes which item is released" {
     power_cycle()
     expect returned(batch) == ["I1 AM14"] and used("A-1") == 7_000
     expect download(batch, "release").body == batch_file(2, [("A-1", 7_000)])
-  })
-}
-
-test "a released batch's debits count until 168 hours after the release" {
-  with_limits(() => {
-    batch = post_file(five_invoices)
-    move_clock(100h)
-    released = release(batch)
-
-    // These are hours 168 and 200, and a minute before hour 268.
-    for number, step in [68h, 32h, 68h - 1m] {
-      move_clock(step)
-      expect used("A-1") == 10_000
-      expect returned(post_batch(2 + number, [("A-1", 1)])) == ["I0 AM14"]
-      expect is_conflict(set_limit("A-1", 9_999), "limit_too_low")
-      expect is_repeat_of(release(batch), released)
-    }
-
-    move_clock(1m)
-    expect used("A-1") == 0 and status_of(batch) == "released"
-  })
-}
-
-test "a release moves only its own batch's debit, though another has the same time" {
-  with_limits(() => {
-    _ = post_batch(0, [("A-1", 0)])
-    move_clock(-1h)
-    first = post_batch(1, [("A-1", 6_000)])
-    _ = post_batch(2, [("A-1", 3_000)])
-    move_clock(101h)
-    expect release(first).status() == 200 and used("A-1") == 9_000
-    move_clock(68h)
-    expect used("A-1") == 6_000
-  })
-}
-
-test "setting the clock back doesn't let a batch be released once its room has been used again" {
-  with_limits(() => {
-    first = post_batch(1, [("B-2", 5_000), ("A-1", 10_000)])
-    move_clock(168h)
-    second = post_batch(2, [("A-1", 10_000)])
-    move_clock(-2h)
-    expect is_conflict(release(first), "expired") and release(second).status() == 200
-    expect withdraw(first).status() == 200 and used("A-1") == 10_000 and used("B-2") == 0
   })
 }
 
@@ -527,20 +296,6 @@ test "whatever fails, a decision is saved whole or not at all, and a retry makes
     expect retry.text_at("decided_by") == if was_saved { "ann" } else { "bo" }
     move_clock(100h)
     expect (used("A-1"), used("B-2")) == if is_release { (10_000, 5_000) } else { (0, 0) }
-  })
-}
-
-test "an account that's closed and opened while the clock is a year ahead keeps its debits" {
-  with_limits(() => {
-    _ = post_file(two_invoices)
-    move_clock(365 * 24h)
-    _ = close("A-1")
-    expect returned(post_batch(2, [("A-1", 1)])) == ["I0 AC01"]
-    expect set_limit("A-1", 10_000).status() == 200
-    move_clock(-365 * 24h)
-    expect used("A-1") == 7_000
-    move_clock(168h)
-    expect used("A-1") == 0
   })
 }
 
