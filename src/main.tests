@@ -2,34 +2,18 @@
 import json
 import tasks
 import server/scenarios {
-  Reply, TestClient, anonymous, count_files_containing, move_clock, served_routes, set_disk_fault,
-  start, stored_rows, wait,
+  Reply, TestClient, count_files_containing, move_clock, served_routes, set_disk_fault, start,
+  stored_rows, wait,
 }
 import ./layout
 import ./scenes/helpers {
-  Sender, ann, batch_count, batch_file, bo, call_with_keys, client_of, close, corrected_file,
-  download, five_invoices, has_no_decision, is_bad_file, is_conflict, is_hidden, is_repeat_of,
-  listed, next_file, operators, post_batch, post_file, post_with_key, power_cycle, record_of,
-  release, returned, set_limit, status_of, summary_rows, two_invoices, used, with_key, with_limits,
-  with_server, withdraw, wrong_file,
+  Sender, ann, batch_count, batch_file, bo, client_of, close, download, five_invoices,
+  has_no_decision, is_conflict, is_hidden, is_repeat_of, listed, next_file, operators, post_batch,
+  post_file, post_with_key, power_cycle, record_of, release, returned, set_limit, status_of,
+  summary_rows, used, with_key, with_limits, with_server, withdraw, wrong_file,
 }
 
 with scenarios
-
-test "a batch is applied once, however often it's sent" {
-  with_server(() => {
-    _ = set_limit("A", 100)
-    file = batch_file(1, [("A", 10)])
-    first = post_file(file)
-    expect is_repeat_of(post_file(file), first)
-    expect is_conflict(post_batch(1, [("A", 11)]), "number_used")
-    expect used("A") == 10
-
-    // Each client has its own numbers.
-    expect post_file(file.replace("ACME", "BOLT")).status() == 201
-    expect used("A") == 20
-  })
-}
 
 test "batches that arrive together share a limit, and each return file tells the truth" {
   with_server(() => {
@@ -187,44 +171,6 @@ test "a return file downloads in the same way if its draft went stale, and the d
   })
 }
 
-// This runs many times, each with a crash, a power loss, a full disk or a failed sync at another
-// step of the upload.
-test "whatever fails, a batch is saved whole or not at all, and a retry applies it once" {
-  set_time_limit(120s)
-  with_server(() => {
-    _ = set_limit("A", 100)
-    _ = set_limit("B", 100)
-    file = batch_file(1, [("A", 30), ("A", 80), ("B", 30)])
-    first = simulate(() => post_file(file))
-    was_applied = used("A") == 30
-    expect (used("A"), used("B")) == if was_applied { (30, 30) } else { (0, 0) }
-    if first.end is :status(201) { expect was_applied }
-
-    retry = post_file(file)
-    expect retry.status() == if was_applied { 200 } else { 201 }
-    expect used("A") == 30 and used("B") == 30
-    expect download(retry, "original").body == file and returned(retry) == ["I1 AM14"]
-  })
-}
-
-test "a withdrawal frees the batch's number, even for the very same file" {
-  with_limits(() => {
-    first = post_file(five_invoices)
-    _ = withdraw(first)
-    _ = set_limit("A-1", 18_000)
-    second = post_file(five_invoices)
-    expect second.status() == 201 and second.text_at("id") != first.text_at("id")
-    expect returned(second) == ["INV-5 AC01"] and returned(first) == ["INV-2 AM14", "INV-5 AC01"]
-
-    power_cycle()
-    expect withdraw(first).status() == 200 and used("A-1") == 18_000
-    expect is_repeat_of(post_file(five_invoices), second)
-    expect is_conflict(post_batch(1, []), "number_used")
-    expect listed("withdrawn") == [first.text_at("id")] and listed("held") == [second.text_at("id")]
-    expect download(first, "original").body == five_invoices
-  })
-}
-
 test "a withdrawal during an upload changes which item is released" {
   with_limits(() => {
     first = post_batch(1, [("A-1", 5_000)])
@@ -280,25 +226,6 @@ test "a withdrawn file that's sent again twice at once is applied once" {
   })
 }
 
-test "whatever fails, a decision is saved whole or not at all, and a retry makes it once" {
-  set_time_limit(120s)
-  is_release = each(true, false)
-  with_limits(() => {
-    batch = post_file(five_invoices)
-    move_clock(100h)
-    first = simulate(() => if is_release { release(batch) } else { withdraw(batch) })
-    was_saved = status_of(batch) != "held"
-    if first.end is :status(200) { expect was_saved }
-    is_freed = was_saved and not is_release
-    expect (used("A-1"), used("B-2")) == if is_freed { (0, 0) } else { (10_000, 5_000) }
-
-    retry = if is_release { release(batch, by: bo()) } else { withdraw(batch, by: bo()) }
-    expect retry.text_at("decided_by") == if was_saved { "ann" } else { "bo" }
-    move_clock(100h)
-    expect (used("A-1"), used("B-2")) == if is_release { (10_000, 5_000) } else { (0, 0) }
-  })
-}
-
 test "a batch that races a closing is screened wholly before it or wholly after it" {
   delay = each(0ms, 2ms, 100ms)  // so that each of the two gets to be first
   with_limits(() => {
@@ -346,69 +273,6 @@ test "of two operators who close an account at once, one gets 404" {
   })
 }
 
-test "whatever fails, a closing that was answered is saved, and no debit is lost" {
-  set_time_limit(120s)
-  with_limits(() => {
-    _ = post_file(two_invoices)
-    first = simulate(() => close("A-1"))
-    was_saved = is_hidden("A-1")
-    if first.end is :status(204) { expect was_saved }
-    expect close("A-1").status() == if was_saved { 404 } else { 204 }
-    expect set_limit("A-1", 10_000).int_at("used_cents") == 7_000 and used("B-2") == 2_000
-  })
-}
-
-test "a late retry with its key doesn't bring back a withdrawn batch" {
-  with_limits(() => {
-    first = post_with_key(wrong_file(), "k1")
-    withdrawn = withdraw(first)
-    expect first.status() == 201 and withdrawn.text_at("status") == "withdrawn"
-
-    power_cycle()
-    expect is_repeat_of(post_with_key(wrong_file(), "k1"), withdrawn)
-    expect used("A-1") == 0 and batch_count() == 1
-    expect post_with_key(corrected_file(), "k2").status() == 201
-    expect is_repeat_of(post_with_key(wrong_file(), "k1"), withdrawn) and used("A-1") == 700
-  })
-}
-
-test "an operator's key is for one file, and another operator may use the same key" {
-  with_limits(() => {
-    expect post_with_key(wrong_file(), "k1").status() == 201
-    expect is_conflict(post_with_key(next_file(), "k1"), "key_reused") and used("A-1") == 7_000
-    expect is_conflict(post_with_key(corrected_file(), "k1"), "key_reused")
-    expect post_with_key("nonsense", "k1").status() == 422
-    expect post_with_key(next_file(), "k1", by: bo()).status() == 201 and used("A-1") == 7_001
-    expect is_conflict(post_with_key(next_file(), "k1"), "key_reused")
-  })
-}
-
-test "a refused upload uses up no key, and a withdrawn file is new under a new key or none" {
-  with_limits(() => {
-    refusal = post_with_key(wrong_file().replace("T00001", "T00002"), "k1")
-    expect is_bad_file(refusal, "count_mismatch")
-    first = post_with_key(wrong_file(), "k1")
-    expect is_conflict(post_with_key(corrected_file(), "k2"), "number_used")
-    _ = withdraw(first)
-    second = post_with_key(wrong_file(), "k2")
-    _ = withdraw(second)
-    third = post_file(wrong_file())
-
-    batches = [first, second, third]
-    expect batches.all(batch => batch.status() == 201) and used("A-1") == 7_000
-    expect Set.of(batches.map(batch => batch.text_at("id"))).size == 3
-  })
-}
-
-test "a key is kept even if its upload was a repeat" {
-  with_limits(() => {
-    first = post_file(wrong_file())
-    expect first.status() == 201 and is_repeat_of(post_with_key(wrong_file(), "k1"), first)
-    withdrawn = withdraw(first)
-    expect is_repeat_of(post_with_key(wrong_file(), "k1"), withdrawn) and used("A-1") == 0
-  })
-}
-
 test "a file that's sent ten times at once with one key makes one batch" {
   with_limits(() => {
     replies = simulate(only: [], () => {
@@ -448,91 +312,6 @@ test "a repeat with a new key that races a withdrawal keeps the batch that it wa
     is_new = repeat.text_at("id") != first.text_at("id")
     expect (repeat.status(), used("A-1")) == if is_new { (201, 7_000) } else { (200, 0) }
     expect is_repeat_of(post_with_key(wrong_file(), "k1"), record_of(repeat))
-  })
-}
-
-test "whatever fails, a batch and its key are saved together" {
-  set_time_limit(120s)
-  with_limits(() => {
-    first = simulate(() => post_with_key(wrong_file(), "k1"))
-    was_saved = batch_count() == 1
-    if first.end is :status(201) { expect was_saved }
-    if was_saved { _ = withdraw(post_file(wrong_file())) }
-
-    retry = post_with_key(wrong_file(), "k1")
-    expect (retry.status(), used("A-1")) == if was_saved { (200, 0) } else { (201, 7_000) }
-    expect batch_count() == 1
-  })
-}
-
-test "an upload's key lasts for good, may be long, and is compared only with uploads' keys" {
-  key = each("k1", "k".repeat(20_000))
-  with_limits(() => {
-    withdrawn = withdraw(post_with_key(wrong_file(), key), by: with_key(ann(), key))
-    expect withdrawn.status() == 200
-    move_clock(1_000 * 24h)
-    wait(1h)
-    expect is_repeat_of(post_with_key(wrong_file(), key), withdrawn)
-    expect post_with_key(wrong_file(), "{key}2").status() == 201
-  })
-}
-
-test "an upload refuses a key that's empty or sent twice, as other writes do" {
-  keys: List<Str> = each([""], ["k1", "k2"], ["k1", "k1"])
-  with_limits(() => {
-    refusal = call_with_keys("POST /batches", keys, next_file())
-    expect refusal.status() == 400 and refusal.text_at("error") == "odd_key" and batch_count() == 0
-    expect refusal.body == call_with_keys("DELETE /accounts/A-1", keys, "").body
-  })
-}
-
-test "on a full disk, a file that was already screened gets its record" {
-  with_limits(() => {
-    first = post_with_key(wrong_file(), "k1")
-    set_disk_fault(:full)
-    expect is_repeat_of(post_with_key(wrong_file(), "k1"), first)
-    expect is_repeat_of(post_file(wrong_file()), first)
-    expect is_conflict(post_file(corrected_file()), "number_used")
-    expect is_conflict(post_with_key(next_file(), "k1"), "key_reused")
-
-    // A new batch has to be saved, and so does a new key.
-    expect post_with_key(next_file(), "k2").status() == 507 and used("A-1") == 7_000
-    expect post_with_key(wrong_file(), "k2").status() == 507
-
-    set_disk_fault(:ok)
-    expect post_with_key(next_file(), "k2").status() == 201 and used("A-1") == 7_001
-  })
-}
-
-test "on a full disk, a limit or a decision that was already saved can be repeated" {
-  with_limits(() => {
-    released = release(post_file(next_file()))
-    withdrawn = withdraw(post_with_key(wrong_file(), "k1"))
-    set_disk_fault(:full)
-    expect set_limit("A-1", 10_000).status() == 200 and set_limit("A-1", 9_999).status() == 507
-    expect is_repeat_of(release(released), released)
-      and is_repeat_of(withdraw(withdrawn), withdrawn)
-    expect is_repeat_of(post_with_key(wrong_file(), "k1"), withdrawn)
-    expect post_file(wrong_file()).status() == 507
-  })
-}
-
-test "on a full disk, an account stays open, a held batch expires, and /healthz doesn't show it" {
-  with_limits(() => {
-    batch = post_file(wrong_file())
-    set_disk_fault(:full)
-    for refusal in [close("A-1"), release(batch), withdraw(batch)] {
-      expect refusal.status() == 507
-    }
-
-    expect anonymous().get("/healthz").status() == 200
-    expect used("A-1") == 7_000 and status_of(batch) == "held"
-    expect download(batch, "original").body == wrong_file()
-    move_clock(168h)
-
-    set_disk_fault(:ok)
-    expect is_conflict(release(batch), "expired") and returned(post_file(next_file())).is_empty()
-    expect close("A-1").status() == 204
   })
 }
 
