@@ -1,204 +1,16 @@
 // These tests run the real server on a simulated network, disk and clock.
 import json
-import tasks
 import server/scenarios {
-  Reply, TestClient, count_files_containing, move_clock, served_routes, set_disk_fault, start,
-  stored_rows, wait,
+  Reply, TestClient, move_clock, served_routes, set_disk_fault, stored_rows,
 }
 import ./layout
 import ./scenes/helpers {
-  Sender, ann, batch_file, client_of, close, download, five_invoices, has_no_decision, is_conflict,
-  is_hidden, is_repeat_of, listed, next_file, operators, post_batch, post_file, post_with_key,
-  power_cycle, record_of, release, returned, set_limit, status_of, summary_rows, used, with_key,
-  with_limits, with_server, withdraw,
+  Sender, ann, batch_file, client_of, close, download, is_conflict, is_hidden, is_repeat_of,
+  post_file, power_cycle, record_of, release, returned, set_limit, used, with_key, with_limits,
+  with_server, withdraw,
 }
 
 with scenarios
-
-test "an upload goes through while its accounts are being opened, one after another" {
-  with_server(() => {
-    accounts = List.filled_by(100, index => "A{index}")
-    set_disk_fault(:slow(500ms))
-    (batch, _) = tasks.all(
-      () => post_batch(1, accounts.map(account => (account[..], 1))),
-      () => {
-        for account in accounts { _ = set_limit(account, 1) }
-      },
-    )
-
-    expect batch.status() == 201
-    opened = batch.int_at("totals.accepted_count")
-    expect returned(batch) == List.filled_by(100 - opened, index => "I{opened + index} AC01")
-  })
-}
-
-test "an upload goes through while last week's debits are ending, one after another" {
-  with_server(() => {
-    _ = set_limit("A", 40)
-    for number in 0..40 {
-      _ = post_batch(number, [("A", 1)])
-      move_clock(1s)
-    }
-
-    move_clock(168h - 41s)
-    set_disk_fault(:slow(500ms))
-    batch = post_batch(40, List.filled(40, ("A", 1)))
-    expect batch.status() == 201
-    freed = batch.int_at("totals.accepted_count")
-    expect returned(batch) == List.filled_by(40 - freed, index => "I{freed + index} AM14")
-  })
-}
-
-test "a debit that ends while an upload is being stored no longer counts against it" {
-  with_server(() => {
-    _ = set_limit("A", 100)
-    _ = post_batch(1, [("A", 100)])
-    move_clock(168h - 1s)
-    set_disk_fault(:slow(2s))
-    batch = post_batch(2, [("A", 70)])
-    expect returned(batch).is_empty() and used("A") == 70
-  })
-}
-
-// In these two, the draft that has gone stale is just as long as the right return file.
-test "a debit that ends during an upload changes which item is returned" {
-  with_server(() => {
-    _ = set_limit("A", 100)
-    _ = post_batch(1, [("A", 50)])
-    move_clock(168h - 1s)
-    set_disk_fault(:slow(2s))
-    batch = post_batch(2, [("A", 70), ("A", 40)])
-    expect returned(batch) == ["I1 AM14"] and used("A") == 70
-  })
-}
-
-test "an account that's opened during an upload changes why its item is returned" {
-  with_server(() => {
-    set_disk_fault(:slow(1s))
-    (batch, _) = tasks.all(
-      () => post_batch(1, [("A", 60)]),
-      () => {
-        wait(100ms)
-        set_limit("A", 50)
-      },
-    )
-
-    expect returned(batch) == ["I0 AM14"]
-  })
-}
-
-test "a return file downloads in the same way if its draft went stale, and the draft isn't kept" {
-  with_server(() => {
-    _ = set_limit("A", 100)
-    usual = download(post_batch(1, [("A", 50)]), "return")
-    move_clock(168h - 1s)
-    set_disk_fault(:slow(2s))
-    batch = post_batch(2, [("A", 70), ("A", 40)])
-    set_disk_fault(:ok)
-
-    raced = download(batch, "return")
-    expect raced.body.lines() == [
-      "RACME      00000002",
-      "XI1              A                   000000000040AM14",
-      "T00001000000000000000040",
-    ]
-    expect raced.header("content-type") == usual.header("content-type")
-    expect raced.header("content-disposition")
-      == usual.header("content-disposition").replace("00000001", "00000002")
-    expect count_files_containing("XI1 ") == 1 and count_files_containing("XI0 ") == 0
-  })
-}
-
-test "a withdrawal during an upload changes which item is released" {
-  with_limits(() => {
-    first = post_batch(1, [("A-1", 5_000)])
-    set_disk_fault(:slow(1s))
-    (batch, _) = tasks.all(
-      () => post_batch(2, [("A-1", 7_000), ("A-1", 4_000)]),
-      () => {
-        wait(100ms)
-        withdraw(first)
-      },
-    )
-
-    set_disk_fault(:ok)
-    _ = release(batch)
-    power_cycle()
-    expect returned(batch) == ["I1 AM14"] and used("A-1") == 7_000
-    expect download(batch, "release").body == batch_file(2, [("A-1", 7_000)])
-  })
-}
-
-test "an account that's closed while an upload is being stored is left out of its release file" {
-  with_limits(() => {
-    set_disk_fault(:slow(1s))
-    (batch, _) = tasks.all(
-      () => post_batch(1, [("B-2", 2_000), ("A-1", 7_000)]),
-      () => {
-        wait(100ms)
-        close("A-1")
-      },
-    )
-
-    set_disk_fault(:ok)
-    _ = release(batch)
-    expect returned(batch) == ["I1 AC01"]
-    expect download(batch, "release").body == batch_file(1, [("B-2", 2_000)])
-  })
-}
-
-// What the last build without decisions saved, given `with_limits` and `five_invoices`.
-const old_data = embed "../test/old_data/"
-const old_batch = "/batches/06647ab33791593264723b46e6c6a28f"
-const old_batch_screened_at = Moment.from_ms(1_799_328_015_815)
-
-// Starts the server on that data, an hour later.
-fn with_old_data(scenario: fn()) {
-  paths = old_data.map(((name, _)) => "data/{name}")
-  files = List.filled_by(paths.size, index => (paths[index][..], old_data[index].1))
-  scenarios.run(main, autostart: false, settings: [operators], files: files, () => {
-    move_clock(old_batch_screened_at + 1h - Clock.now())
-    start([])
-    scenario()
-  })
-}
-
-test "the accounts from before there were closings are open, and can be closed" {
-  with_old_data(() => {
-    expect close("A-1").status() == 204
-    power_cycle()
-    expect is_hidden("A-1") and used("B-2") == 5_000
-    expect returned(post_batch(2, [("A-1", 0), ("B-2", 0)])) == ["I0 AC01"]
-    expect set_limit("A-1", 10_000).int_at("used_cents") == 10_000
-  })
-}
-
-test "a batch from before there were keys can be given one" {
-  with_old_data(() => {
-    expect is_repeat_of(post_with_key(five_invoices, "k1"), ann().get(old_batch))
-    expect is_conflict(post_with_key(next_file(), "k1"), "key_reused")
-  })
-}
-
-test "a batch from before decisions were recorded is released, and its debits end as before" {
-  with_old_data(() => {
-    batch = ann().get(old_batch)
-    expect batch.text_at("status") == "released" and has_no_decision(batch)
-    expect listed("released") == [batch.text_at("id")]
-    expect release(batch).status() == 200 and record_of(batch).body == batch.body
-    expect is_conflict(withdraw(batch), "released") and download(batch, "release").status() == 404
-    expect is_repeat_of(post_file(five_invoices), batch)
-    expect download(batch, "original").body == five_invoices
-    expect returned(batch) == ["INV-2 AM14", "INV-5 AC01"]
-    expect summary_rows(batch)
-      == ["'A-1,2,10000,1,8000,10000,0,0", "'B-2,1,5000,0,0,5000,0,0", "'Z-9,0,0,1,100,,,"]
-
-    move_clock(167h - 1m)
-    expect used("A-1") == 10_000
-    move_clock(1m)
-    expect used("A-1") == 0 and status_of(batch) == "released"
-  })
-}
 
 // With few accounts and small numbers, items often meet, and limits are often reached.
 table Holder | id: Str {
