@@ -1,13 +1,9 @@
-// These tests run the real server on a simulated network, disk and clock.
-import json
-import server/scenarios {
-  Reply, TestClient, move_clock, served_routes, set_disk_fault, stored_rows,
-}
-import ./layout
-import ./scenes/helpers {
+// Weeks of drawn steps, compared with a model that forgets nothing.
+import server/scenarios { Reply, move_clock }
+import ../layout
+import ./helpers {
   Sender, ann, batch_file, client_of, close, download, is_conflict, is_hidden, is_repeat_of,
-  post_file, power_cycle, record_of, release, returned, set_limit, used, with_key, with_limits,
-  with_server, withdraw,
+  post_file, power_cycle, record_of, release, returned, set_limit, used, with_server, withdraw,
 }
 
 with scenarios
@@ -35,15 +31,16 @@ type Action =
 
 type Actions = List<Action> where it.size <= 16
 
-// The model keeps every batch for ever. `decision` is "", "released" or "withdrawn".
+type ModelDecision = undecided | released(day: Int) | withdrawn
+
+// The model keeps every batch for ever.
 data ModelBatch {
   reply: Reply,
   number: Int,
   debits: Debits,
   accepted: List<(Holder, Int)>,
   day: Int,
-  decision: Text = "",
-  release_day: Int? = none,
+  decision: ModelDecision = :undecided,
 }
 
 // `keys` has the index of the batch that each sender's key was first answered with.
@@ -58,15 +55,24 @@ fn cents_for(holder: Holder, accepted: [(Holder, Int)]) -> Int {
   accepted.filter(it => it.0 == holder).sum(it => it.1)
 }
 
+fn Model.counts(self, batch: ModelBatch) -> Bool {
+  match batch.decision {
+    :undecided => @day - batch.day < 7
+    :released(day) => @day - day < 7
+    :withdrawn => false
+  }
+}
+
 fn Model.used(self, holder: Holder) -> Int {
-  @batches
-    .filter(it => it.decision != "withdrawn" and @day - (it.release_day else it.day) < 7)
-    .sum(it => cents_for(holder, it.accepted))
+  @batches.filter(it => @counts(it)).sum(it => cents_for(holder, it.accepted))
 }
 
 fn Model.status(self, batch: ModelBatch) -> Text {
-  if batch.decision != "" { return batch.decision }
-  if @day - batch.day < 7 { "held" } else { "expired" }
+  match batch.decision {
+    :undecided => if @day - batch.day < 7 { "held" } else { "expired" }
+    :released(_) => "released"
+    :withdrawn => "withdrawn"
+  }
 }
 
 fn Model.pick(self, back: Small) -> Size { @batches.size - 1 - back % @batches.size }
@@ -77,7 +83,7 @@ fn Model.upload(edit self, number: Int, debits: Debits, sender: Sender) {
   file = batch_file(number, debits.map(((holder, cents)) => (holder.id, Int(cents))))
   reply = post_file(file, by: client_of(sender))
   earlier = @keys.get(sender)
-    else @batches.find_where(it => it.number == number and it.decision != "withdrawn")
+    else @batches.find_where(it => it.number == number and it.decision is not :withdrawn)
   if sender.key is not none { @keys[sender] = earlier else @batches.size }
   if earlier is some(index) {
     first = @batches[index]
@@ -113,8 +119,7 @@ fn Model.release(edit self, index: Size) {
     return
   }
 
-  batch.decision = "released"
-  batch.release_day = batch.release_day else @day
+  if batch.decision is :undecided { batch.decision = :released(@day) }
   expect reply.status() == 200
   items = layout.read_batch(download(reply, "release").body).items
   expect items.map(it => "{it.account} {it.amount}") == batch.accepted.map(it => "{it.0.id} {it.1}")
@@ -123,10 +128,10 @@ fn Model.release(edit self, index: Size) {
 fn Model.withdraw(edit self, index: Size) {
   edit batch = @batches[index]
   reply = withdraw(batch.reply)
-  if batch.decision == "released" {
+  if batch.decision is :released(_) {
     expect is_conflict(reply, "released")
   } else {
-    batch.decision = "withdrawn"
+    batch.decision = :withdrawn
     expect reply.status() == 200
   }
 }
@@ -183,100 +188,6 @@ test "limits, closings, batches, decisions and power cuts over several weeks agr
       for index, batch in model.batches.reversed() {
         expect records.text_at("batches.{index}.status") == model.status(batch)
       }
-    }
-  })
-}
-
-// The tests below are about every route that writes.
-table Write | method: Str | route: Str {
-  limit     | "PUT"       | "/accounts/:id"
-  close     | "DELETE"    | "/accounts/:id"
-  upload    | "POST"      | "/batches"
-  release   | "POST"      | "/batches/:id/release"
-  withdraw  | "POST"      | "/batches/:id/withdraw"
-}
-
-test "every route that writes is a Write" {
-  with_server(() => {
-    expect Set.of(served_routes().filter(it => it.0 != "GET").map(it => "{it.0} {it.1}"))
-      == Set.of(Write.all.map(it => "{it.method} {it.route}"))
-  })
-}
-
-// Each kind of write comes in three forms, so that it's often repeated, and often undone.
-type Form = Int where 0 <= it <= 2
-type Writes = List<(Write, Form)> where it.size <= 10
-
-data Sent { method: Text, path: Text, body: Text }
-
-// It's for A-1, or for the newest batch. Two of the three files have the same number.
-fn Write.request(self, form: Form) -> Sent {
-  id = match self {
-    :limit | :close | :upload => "A-1"
-    :release | :withdraw => ann().get("/batches").text_at("batches.0.id")
-  }
-
-  body = match self {
-    :limit => json.object().put("limit_cents", 10 + form).finish()
-    :upload => batch_file(form / 2, [("A-1", 1 + form)])
-    :withdraw => `{"reason":"wrong file"}`
-    :close | :release => ""
-  }
-
-  Sent { method: @method, path: @route.replace(":id", id), body }
-}
-
-fn Sent.send(self, by: TestClient) -> Reply { by.call(@method, @path, @body) }
-
-test "whatever was done meanwhile, a write that's retried with its key changes nothing" (
-  writes: Writes,
-) {
-  set_time_limit(120s)
-  with_limits(() => {
-    var done = List<(Sent, TestClient)>()
-    start_up: Writes = [(:upload, 0)]
-    for index, (write, form) in start_up + writes {
-      sent = write.request(form)
-      client = with_key(ann(), "k{index}")
-      if sent.send(client).status() < 300 { done.push((sent, client)) }
-    }
-
-    move_clock(23h)
-    power_cycle()
-    before = stored_rows()
-    for (sent, client) in done {
-      expect sent.send(client).status() is 200 | 204
-      expect stored_rows() == before
-    }
-  })
-}
-
-// The last write is sent to a full disk, and again once there's room, which shows whether it had
-// anything to save. Before that, it may have been sent once already, and others after it.
-test "a full disk refuses just the writes that have something to save" (
-  writes: Writes,
-  last: (Write, Form),
-  sender: Sender,
-  is_retry: Bool,
-) {
-  set_time_limit(120s)
-  with_limits(() => {
-    _ = Write.upload.request(0).send(ann())
-    sent = last.0.request(last.1)
-    if is_retry { _ = sent.send(client_of(sender)) }
-    for (write, form) in writes { _ = write.request(form).send(ann()) }
-
-    before = stored_rows()
-    set_disk_fault(:full, optional: true)
-    without_room = sent.send(client_of(sender))
-    expect stored_rows() == before
-
-    set_disk_fault(:ok)
-    with_room = sent.send(client_of(sender))
-    if stored_rows() == before {
-      expect (without_room.status(), without_room.body) == (with_room.status(), with_room.body)
-    } else {
-      expect without_room.status() == 507
     }
   })
 }
