@@ -1,6 +1,9 @@
 // Files that are refused whole.
 import server/scenarios { count_files_containing }
-import ./helpers { batch_count, batch_file, is_bad_file, post_file, set_limit, used, with_server }
+import ./helpers {
+  batch_count, batch_file, call_with_keys, is_bad_file, post_file, set_limit, used, with_limits,
+  with_server,
+}
 
 with scenarios
 
@@ -45,5 +48,32 @@ test "the error for anything after the trailer names the line that follows it" {
     }
 
     expect batch_count() == 0
+  })
+}
+
+test "a file is checked for its count, then its total, then its references, and all before its key" {
+  lines = """
+    HACME      00000001
+    DINV-1           A-1                 000000000010
+    DINV-1           A-1                 000000000020
+    """
+
+  with_limits(() => {
+    for (trailer, code) in [
+      ("T00003000000000000000031", "count_mismatch"),
+      ("T00002000000000000000031", "total_mismatch"),
+      ("T00002000000000000000030", "repeated_reference"),
+    ] {
+      expect is_bad_file(call_with_keys("POST /batches", [""], "{lines}\n{trailer}\n"), code)
+    }
+
+    expect batch_count() == 0
+  })
+}
+
+test "a file of 6 MB is read, and a larger one isn't" {
+  with_limits(() => {
+    expect is_bad_file(post_file("x".repeat(6_000_000)), "malformed")
+    expect post_file("x".repeat(6_000_001)).status() == 413
   })
 }

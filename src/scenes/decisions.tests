@@ -1,9 +1,9 @@
 // Releasing a batch, withdrawing it, and letting it expire.
 import server/scenarios { move_clock }
 import ./helpers {
-  ann, bo, download, five_invoices, has_no_decision, is_conflict, is_repeat_of, listed, post_batch,
-  post_file, power_cycle, record_of, release, returned, set_limit, status_of, used, with_limits,
-  with_server, withdraw,
+  ann, bo, download, five_invoices, has_no_decision, is_conflict, is_repeat_of, listed, one_invoice,
+  post_batch, post_file, power_cycle, record_of, release, returned, set_limit, status_of, used,
+  with_limits, with_server, withdraw,
 }
 
 with scenarios
@@ -137,6 +137,18 @@ test "a withdrawal needs a batch, and a reason of 1 to 200 characters" {
     expect withdraw(batch, "x".repeat(201)).status() == 400 and status_of(batch) == "held"
     expect withdraw(batch, "é".repeat(200)).text_at("reason") == "é".repeat(200)
     expect ann().post("/batches/nothing/withdraw", `{"reason":"x"}`).status() == 404
+  })
+}
+
+test "a space is a reason, and an empty one gets 400 whatever the batch's status" {
+  with_limits(() => {
+    first = post_file(one_invoice)
+    expect withdraw(first, " ").status() == 200 and record_of(first).text_at("reason") == " "
+    expect withdraw(first, "").status() == 400
+
+    second = post_file(one_invoice)
+    expect release(second).status() == 200
+    expect withdraw(second, "").status() == 400 and is_conflict(withdraw(second, "x"), "released")
   })
 }
 

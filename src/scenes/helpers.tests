@@ -79,6 +79,13 @@ pub fn wrong_file() -> Text { batch_file(1, [("A-1", 7_000)]) }
 pub fn corrected_file() -> Text { batch_file(1, [("A-1", 700)]) }
 pub fn next_file() -> Text { batch_file(2, [("A-1", 1)]) }
 
+pub const one_invoice = """
+  HACME      00000001
+  DINV-1           A-1                 000000007000
+  T00001000000000000007000
+
+  """
+
 // Under `with_limits`, both of its items fit.
 pub const two_invoices = """
   HACME      00000001

@@ -2,8 +2,9 @@
 import server/scenarios { move_clock, wait }
 import ./helpers {
   ann, batch_count, batch_file, bo, call_with_keys, corrected_file, download, five_invoices,
-  is_bad_file, is_conflict, is_repeat_of, listed, next_file, post_batch, post_file, post_with_key,
-  power_cycle, returned, set_limit, used, with_key, with_limits, with_server, withdraw, wrong_file,
+  is_bad_file, is_conflict, is_repeat_of, listed, next_file, one_invoice, post_batch, post_file,
+  post_with_key, power_cycle, returned, set_limit, used, with_key, with_limits, with_server,
+  withdraw, wrong_file,
 }
 
 with scenarios
@@ -110,5 +111,15 @@ test "an upload refuses a key that's empty or sent twice, as other writes do" {
     refusal = call_with_keys("POST /batches", keys, next_file())
     expect refusal.status() == 400 and refusal.text_at("error") == "odd_key" and batch_count() == 0
     expect refusal.body == call_with_keys("DELETE /accounts/A-1", keys, "").body
+  })
+}
+
+test "other line endings make another file, and a capital makes another key" {
+  with_limits(() => {
+    expect post_with_key(one_invoice, "k1").status() == 201
+    other = one_invoice.replace("\n", "\r\n")
+    expect is_conflict(post_with_key(other, "k1"), "key_reused")
+    expect is_conflict(post_with_key(other, "K1"), "number_used")
+    expect is_conflict(post_file(other), "number_used") and used("A-1") == 7_000
   })
 }

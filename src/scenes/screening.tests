@@ -1,8 +1,8 @@
 // What a screened batch leaves: its record, its files and its place in the list.
-import server/scenarios { move_clock }
+import server/scenarios { Reply, move_clock }
 import ./helpers {
   ann, batch_file, bo, download, is_repeat_of, post_batch, post_file, power_cycle, record_of,
-  returned, set_limit, summary_rows, used, with_server,
+  returned, set_limit, summary_rows, used, with_limits, with_server,
 }
 
 with scenarios
@@ -64,13 +64,30 @@ test "the summary keeps a spreadsheet from taking an account for a date, a numbe
   })
 }
 
+test "a batch with no items has downloads that are named for it, and a summary with no rows" {
+  with_limits(() => {
+    batch = post_batch(7, [])
+    expect batch.status() == 201 and summary_rows(batch).is_empty()
+    for (part, name) in [
+      ("original", "ACME-00000007.txt"),
+      ("summary", "ACME-00000007-summary.csv"),
+    ] {
+      expect download(batch, part).header("content-disposition").contains("filename=\"{name}\"")
+    }
+  })
+}
+
+fn numbers_in(page: Reply) -> List<Int> {
+  List.filled_by(page.int_at("batches.size"), index => page.int_at("batches.{index}.number"))
+}
+
 test "batches are listed in pages, newest first" {
   with_server(() => {
     for number in [5, 9, 7] { _ = post_batch(number, []) }
     first = ann().get("/batches?limit=2")
-    expect first.int_at("batches.0.number") == 7 and first.int_at("batches.1.number") == 9
+    expect numbers_in(first) == [7, 9]
     second = ann().get("/batches?limit=2&from={first.text_at("next")}")
-    expect second.int_at("batches.size") == 1 and second.int_at("batches.0.number") == 5
+    expect numbers_in(second) == [5]
     expect second.json_at("next") == "null"
   })
 }
@@ -82,12 +99,25 @@ test "the batches that have a status are listed in pages, newest first" {
     for number in [1, 2] { _ = post_batch(number, []) }
 
     first = ann().get("/batches?status=expired&limit=2")
-    expect first.int_at("batches.0.number") == 7 and first.int_at("batches.1.number") == 9
+    expect numbers_in(first) == [7, 9]
     second = ann().get("/batches?status=expired&limit=2&from={first.text_at("next")}")
-    expect second.int_at("batches.size") == 1 and second.int_at("batches.0.number") == 5
+    expect numbers_in(second) == [5]
     expect ann().get("/batches?status=held&limit=2").json_at("next") == "null"
     for unknown in ["sent", "HELD", ""] {
       expect ann().get("/batches?status={unknown}").status() == 400
     }
+  })
+}
+
+test "a page has 50 batches, unless it's asked for 1 to 200" {
+  with_limits(() => {
+    for number in 1..=51 { _ = post_batch(number, []) }
+    first = ann().get("/batches")
+    expect numbers_in(first) == List.filled_by(50, index => 51 - index)
+    second = ann().get("/batches?from={first.text_at("next")}")
+    expect numbers_in(second) == [1] and second.json_at("next") == "null"
+
+    expect numbers_in(ann().get("/batches?limit=200")) == List.filled_by(51, index => 51 - index)
+    for limit in [0, 201] { expect ann().get("/batches?limit={limit}").status() == 400 }
   })
 }
