@@ -30,6 +30,11 @@ fn start() -> exec.Child {
   server
 }
 
+fn kill_and_restart(edit server: exec.Child) {
+  _ = exec.stop(server, :kill, 0s)
+  server = start()
+}
+
 fn largest_file(number: Int, amount: Int = largest_amount) -> Text {
   var file = "HACME      {number.zero_pad(8)}\r\n"
   for index in 0..item_count {
@@ -39,17 +44,9 @@ fn largest_file(number: Int, amount: Int = largest_amount) -> Text {
   file + "T{item_count}{(item_count * amount).zero_pad(18)}\r\n"
 }
 
-fn upload(api: web.Client, file: Str) -> Screened {
-  api.post("/batches", :bytes("text/plain", file)).parse_json<Screened>()
-}
-
-fn upload_with_key(api: web.Client, file: Str, key: Str) -> Screened {
-  request = web.Request {
-    method: "POST",
-    headers: [("idempotency-key", key)],
-    body: :bytes("text/plain", file),
-  }
-
+fn upload(api: web.Client, file: Str, key: Str? = none) -> Screened {
+  headers: List<(Str, Str)> = if key is some(sent) { [("idempotency-key", sent)] } else { [] }
+  request = web.Request { method: "POST", headers, body: :bytes("text/plain", file) }
   api.request("/batches", request).parse_json<Screened>()
 }
 
@@ -91,22 +88,18 @@ fn send_to_each_account(api: web.Client, request: web.Request) {
   })
 }
 
-fn main() {
-  url = settings.url("URL") else panic("URL isn't set")
-  auth = web.bearer_from_secret(copy token, url)
-  api = web.Client { site: web.site(url), auth, timeout: 60s }
-  var server = start()
-
-  // Each account has room for one item, and not for two.
+// Each account has room for one item of the largest amount, and not for two.
+fn open_accounts(api: web.Client) {
   limit = json.object().put("limit_cents", 2 * largest_amount - 1).finish()
   send_to_each_account(api, web.Request { method: "PUT", body: :json(limit) })
+}
 
-  first = upload_with_key(api, largest_file(1), "k1")
+// Returns the first batch, which is still held.
+fn screen_through_a_kill(api: web.Client, edit server: exec.Child) -> Screened {
+  first = upload(api, largest_file(1), key: "k1")
   check(first.totals.accepted_count == item_count, "the first batch is accepted")
 
-  _ = exec.stop(server, :kill, 0s)
-  server = start()
-
+  kill_and_restart(edit server)
   check(upload(api, largest_file(1)).id == first.id, "a repeat gets the first record")
   second = upload(api, largest_file(2))
   check(second.totals.rejected_count == item_count, "the second batch is rejected")
@@ -117,9 +110,16 @@ fn main() {
   check(returns.text().lines().size == item_count + 2, "every item is returned")
   summary = api.get("/batches/{first.id}/summary")
   check(summary.text().lines().size == item_count + 1, "every account is in the summary")
+  first
+}
 
+fn withdraw_and_retry_late(api: web.Client, first: Screened) {
   check(withdraw(api, first) == 200, "the first batch is withdrawn")
-  check(upload_with_key(api, largest_file(1), "k1").id == first.id, "a late retry makes no batch")
+  check(upload(api, largest_file(1), key: "k1").id == first.id, "a late retry makes no batch")
+}
+
+// Returns the cents that each account has used afterwards.
+fn race_two_decisions(api: web.Client) -> Int {
   raced = upload(api, largest_file(3, amount: 1))
   answers = tasks.all(() => release(api, raced), () => withdraw(api, raced))
   check(answers == (200, 409) or answers == (409, 200), "just one decision wins")
@@ -132,21 +132,42 @@ fn main() {
     check(status == 409, "a withdrawn batch has no release file")
   }
 
+  used
+}
+
+fn release_through_a_kill(api: web.Client, edit server: exec.Child, used_before: Int) {
   again = upload(api, largest_file(1))
   check(release(api, again) == 200, "the first file is screened again, and released")
-  _ = exec.stop(server, :kill, 0s)
-  server = start()
-  check(has_release_file(api, again, largest_file(1)), "its release file is kept")
-  check(has_each_used(api, used + largest_amount, number: 5), "its debits count once")
 
+  kill_and_restart(edit server)
+  check(has_release_file(api, again, largest_file(1)), "its release file is kept")
+  check(has_each_used(api, used_before + largest_amount, number: 5), "its debits count once")
+}
+
+fn close_through_a_kill(api: web.Client, edit server: exec.Child) {
   held = upload(api, largest_file(6, amount: 1))
   send_to_each_account(api, web.Request { method: "DELETE" })
-  _ = exec.stop(server, :kill, 0s)
-  server = start()
+
+  kill_and_restart(edit server)
   refused = upload(api, largest_file(7, amount: 0))
   codes = api.get("/batches/{refused.id}/return").text().count("AC01")
   check(codes == item_count, "every closed account's item gets AC01")
   check(release(api, held) == 200, "a batch from before the closings is released")
+}
+
+fn main() {
+  url = settings.url("URL") else panic("URL isn't set")
+  auth = web.bearer_from_secret(copy token, url)
+  api = web.Client { site: web.site(url), auth, timeout: 60s }
+  var server = start()
+
+  // Each story starts from what the last one left.
+  open_accounts(api)
+  first = screen_through_a_kill(api, edit server)
+  withdraw_and_retry_late(api, first)
+  used = race_two_decisions(api)
+  release_through_a_kill(api, edit server, used)
+  close_through_a_kill(api, edit server)
 
   check(exec.stop(server, :term, 10s) is :exited(0), "the server stops cleanly")
 }
