@@ -2,6 +2,8 @@
 import maps
 import server/store
 
+// Only the code uses this. Claims, rules and tests write `168h` on purpose, so that a slip here
+// can't change both the code and what checks it.
 pub const seven_days = 168h
 
 // Codes have no lower-case letters, so that one account can't be spelled in two ways.

@@ -61,7 +61,7 @@ pub fn available_in(accounts: Accounts, id: Str, now: Moment) -> Cents? {
 // Whether every item for a closed account is rejected, as for one that has no limit.
 spec fn rejects_closed(outcomes: [Outcome], accounts: Accounts) -> Bool {
   every outcome in outcomes {
-    if is_closed(accounts, outcome.item.account) { outcome.rejection == :unknown_account }
+    if is_closed(accounts, outcome.item.account) { outcome.rejection == :no_open_account }
   }
 }
 
@@ -71,7 +71,7 @@ pub spec fn is_empty_if_closed(row: AccountSummary, accounts: Accounts) -> Bool 
 }
 
 // Returns what would become of each item, without debiting anything.
-pub fn decide(accounts: Accounts, items: [Item], now: Moment) -> List<Outcome> {
+pub fn screen(accounts: Accounts, items: [Item], now: Moment) -> List<Outcome> {
   claim result.size == items.size
   claim every i, outcome in result {
     outcome.item == items[i]
@@ -98,7 +98,7 @@ pub fn decide(accounts: Accounts, items: [Item], now: Moment) -> List<Outcome> {
   screening.screen(items, available)
 }
 
-// Debits the accepted items. `outcomes` has to be what `decide` gives for these accounts, now.
+// Debits the accepted items. `outcomes` has to be what `screen` gives for these accounts, now.
 pub fn debit_accepted(
   edit accounts: Accounts,
   outcomes: [Outcome],
@@ -220,7 +220,7 @@ pub fn debits_in(rows: [AccountSummary]) -> Map<Text, Debit> {
 
 // Whether `after` is `before` with a batch's debit moved to the account's present time. An account
 // that the batch didn't debit stays as it was.
-pub spec fn is_released(before: Account?, after: Account?, debit: Debit?, now: Moment) -> Bool {
+pub spec fn moves_debit(before: Account?, after: Account?, debit: Debit?, now: Moment) -> Bool {
   moved = debit else return identical(before, after)
   before is some(was)
     and after is some(account)
@@ -230,7 +230,7 @@ pub spec fn is_released(before: Account?, after: Account?, debit: Debit?, now: M
 }
 
 // The same, with the debit taken off. No time passes for the account.
-pub spec fn is_withdrawn(before: Account?, after: Account?, debit: Debit?) -> Bool {
+pub spec fn ends_debit(before: Account?, after: Account?, debit: Debit?) -> Bool {
   taken = debit else return identical(before, after)
   before is some(was)
     and after is some(account)
@@ -250,7 +250,7 @@ pub data DebitEnded {}
 pub fn release(edit accounts: Accounts, debits: Map<Text, Debit>, now: Moment) {
   claim if succeeds {
     every id: Text {
-      is_released((old accounts).row(id), accounts.row(id), debits.get(id), now)
+      moves_debit((old accounts).row(id), accounts.row(id), debits.get(id), now)
     }
   }
 
@@ -261,7 +261,7 @@ pub fn release(edit accounts: Accounts, debits: Map<Text, Debit>, now: Moment) {
   for id, debit in debits {
     invariant every other: Text {
       done = if _rest.has(other) { none } else { debits.get(other) }
-      is_released((old accounts).row(other), accounts.row(other), done, now)
+      moves_debit((old accounts).row(other), accounts.row(other), done, now)
     }
 
     var account = (accounts.get(id) else panic("an account is never removed")).at(now)
@@ -274,13 +274,13 @@ pub fn release(edit accounts: Accounts, debits: Map<Text, Debit>, now: Moment) {
 
 pub fn withdraw(edit accounts: Accounts, debits: Map<Text, Debit>) {
   claim every id: Text {
-    is_withdrawn((old accounts).row(id), accounts.row(id), debits.get(id))
+    ends_debit((old accounts).row(id), accounts.row(id), debits.get(id))
   }
 
   for id, debit in debits {
     invariant every other: Text {
       done = if _rest.has(other) { none } else { debits.get(other) }
-      is_withdrawn((old accounts).row(other), accounts.row(other), done)
+      ends_debit((old accounts).row(other), accounts.row(other), done)
     }
 
     var account = accounts.get(id) else panic("an account is never removed")

@@ -26,7 +26,7 @@ fn used_in_week_to(end_ms: Int, holder: Holder, history: [Accepted]) -> Int {
 }
 
 fn model_debit(edit history: List<Accepted>, holder: Holder, ms: Int, cents: Int) -> Reason? {
-  limit = holder.limit else return :unknown_account
+  limit = holder.limit else return :no_open_account
   if used_in_week_to(ms, holder, history) + cents > limit { return :over_limit }
   history.push(Accepted { holder, ms, cents })
   none
@@ -48,7 +48,7 @@ test "batches over many weeks agree with a model that forgets nothing" (uploads:
     now = Moment.from_ms(ms)
     items =
       upload.debits.map(((holder, amount)) => Item { reference: "R", account: holder.id, amount })
-    outcomes = decide(accounts, items, now)
+    outcomes = screen(accounts, items, now)
     _ = debit_accepted(edit accounts, outcomes, now)
     for index, (holder, amount) in upload.debits {
       expect outcomes[index].rejection == model_debit(edit history, holder, ms, amount)
@@ -70,8 +70,8 @@ test "the summary says how each account stood before the batch" {
     Item { reference: "2", account: "U", amount: 2 },
   ]
 
-  _ = debit_accepted(edit accounts, decide(accounts, items, now), now)
-  expect debit_accepted(edit accounts, decide(accounts, items, now), now) == [
+  _ = debit_accepted(edit accounts, screen(accounts, items, now), now)
+  expect debit_accepted(edit accounts, screen(accounts, items, now), now) == [
     AccountSummary {
       account: "S",
       standing: Standing { limit: 10, used: 6, as_of: now },
@@ -101,7 +101,7 @@ test "a decision changes only its own debit, even while the clock goes back and 
     match event {
       :clock_moved(days) => clock += days
       :screened(amount) => {
-        outcomes = decide(accounts, [Item { reference: "R", account: "L", amount }], now)
+        outcomes = screen(accounts, [Item { reference: "R", account: "L", amount }], now)
         debits = debits_in(debit_accepted(edit accounts, outcomes, now))
         day = max(day, clock)
         if not debits.is_empty() { entries.push(Entry { debits, cents: amount, day }) }

@@ -35,7 +35,7 @@ pub spec fn item_line(item: Item, reason: Reason) -> [u8] {
     + zero_padded(item.amount, 12)
     + (match reason {
       :over_limit => "AM14"
-      :unknown_account => "AC01"
+      :no_open_account => "AC01"
     })
     + "\n"
 }

@@ -8,7 +8,7 @@ test "the return file has the rejected items in order, with their codes and its 
   }
 
   outcomes = [
-    Outcome { item: widest, rejection: :unknown_account },
+    Outcome { item: widest, rejection: :no_open_account },
     Outcome { item: Item { reference: "INV-2", account: "A-1", amount: 7 }, rejection: none },
     Outcome {
       item: Item { reference: "INV-1", account: "A-1", amount: 1050 },
@@ -30,7 +30,7 @@ test "with nothing rejected, it has just a header and a trailer" {
 
 test "a rejected item of zero cents has its line" {
   item = Item { reference: "INV-1", account: "A-1", amount: 0 }
-  expect write(header, [Outcome { item, rejection: :unknown_account }]).lines() == [
+  expect write(header, [Outcome { item, rejection: :no_open_account }]).lines() == [
     "RACME      00000042",
     "XINV-1           A-1                 000000000000AC01",
     "T00001000000000000000000",

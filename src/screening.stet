@@ -1,12 +1,13 @@
-// Decides which of a batch's items are accepted, and adds up the results.
+// Works out which of a batch's items are accepted, and adds up the results.
 import json { Json }
 import ./account { Cents }
 import ./batch { Item }
 
-// The codes are ISO 20022's for "amount exceeds agreed limit" and "incorrect account number".
+// The codes are ISO 20022's for "amount exceeds agreed limit" and "incorrect account number". An
+// account isn't open if it has been closed, or has never been given a limit.
 pub table Reason  | code: Str {
   over_limit      | "AM14"
-  unknown_account | "AC01"
+  no_open_account | "AC01"
 }
 
 // An item is accepted if it has no rejection.
@@ -22,7 +23,7 @@ pub spec fn accepted_cents(outcomes: [Outcome], account: Str) -> Int {
 
 // Whether `outcome` is right, for an account that had `available` cents left before the batch.
 pub spec fn is_right(outcome: Outcome, earlier: [Outcome], available: Cents?) -> Bool {
-  cents = available else return outcome.rejection == :unknown_account
+  cents = available else return outcome.rejection == :no_open_account
   if accepted_cents(earlier, outcome.item.account) + outcome.item.amount > cents {
     outcome.rejection == :over_limit
   } else {
@@ -59,7 +60,7 @@ pub fn screen(items: [Item], available: Map<Text, Cents>) -> List<Outcome> {
 }
 
 fn take_from(edit left: Map<Text, Cents>, item: Item) -> Reason? {
-  cents = left.get(item.account) else return :unknown_account
+  cents = left.get(item.account) else return :no_open_account
   if item.amount > cents { return :over_limit }
   left[item.account] = cents - item.amount
   none

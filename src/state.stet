@@ -230,9 +230,9 @@ spec fn debits_match_decision(before: State, after: State, batch_id: Str, now: M
     was = before.accounts.row(id)
     account = after.accounts.row(id)
     if screened.decision is :withdrawn(_, _) {
-      ledger.is_withdrawn(was, account, debit_in(rows, id))
+      ledger.ends_debit(was, account, debit_in(rows, id))
     } else {
-      ledger.is_released(was, account, debit_in(rows, id), now)
+      ledger.moves_debit(was, account, debit_in(rows, id), now)
     }
   }
 }

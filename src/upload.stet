@@ -52,7 +52,7 @@ pub fn receive(operator: SignedIn<Text>, request: Request, file: [u8]) -> Receip
   // drafts wrong meanwhile.
   now = Clock.now()
   (returns, release) = database.read(request, state => {
-    outcomes = ledger.decide(state.accounts, batch.items, now)
+    outcomes = ledger.screen(state.accounts, batch.items, now)
     (return_file.write(batch.header, outcomes), release_file.write(batch.header, outcomes))
   })
 
@@ -174,7 +174,7 @@ fn save(
 
   // A new batch is screened against the accounts as they are in this change. Its files, its debits
   // and its record all come from those outcomes.
-  spec right = ledger.decide((old state).accounts, batch.items, (old tx).now)
+  spec right = ledger.screen((old state).accounts, batch.items, (old tx).now)
   claim if succeeds and not result.is_repeat {
     has_text(result.screened.return_file, return_draft, return_file.contents(batch.header, right))
       and result.screened.release_file is some(kept)
@@ -219,7 +219,7 @@ fn save(
     return repeat
   }
 
-  outcomes = ledger.decide(state.accounts, batch.items, tx.now)
+  outcomes = ledger.screen(state.accounts, batch.items, tx.now)
   summaries = ledger.debit_accepted(edit state.accounts, outcomes, tx.now)
 
   id = tx.new_id()
