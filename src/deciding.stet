@@ -5,6 +5,7 @@ import ./account { Debit }
 import ./decision { Explanation, Signature }
 import ./ledger { DebitEnded }
 import ./state { GeneratedFile, Screened, State }
+import ./summary
 
 pub fn release(edit state: State, tx: Tx, id: Str) -> Screened {
   spec before = (old state).batches.row(id)
@@ -42,7 +43,7 @@ pub fn release(edit state: State, tx: Tx, id: Str) -> Screened {
 
 spec fn has_ended_debit(state: State, batch_id: Str, now: Moment) -> Bool {
   state.summaries.row(batch_id) is some(rows) and any id: Text {
-    ledger.is_too_late(state.accounts.row(id), ledger.debit_in(rows, id), now)
+    ledger.is_too_late(state.accounts.row(id), summary.debit_in(rows, id), now)
   }
 }
 
@@ -84,5 +85,5 @@ pub fn released_file(screened: Screened) -> GeneratedFile? {
 }
 
 fn debits_of(state: State, id: Str) -> Map<Text, Debit> {
-  ledger.debits_in(state.summaries.get(id) else panic("a batch is saved with its summary"))
+  summary.debits_in(state.summaries.get(id) else panic("a batch is saved with its summary"))
 }

@@ -2,43 +2,13 @@
 import server/store
 import ./account { Account, Cents, Debit }
 import ./batch { Item }
-import ./screening { Outcome, Totals, accepted_cents, adds_up, is_right }
+import ./screening { Outcome, accepted_cents, adds_up, is_right }
+import ./summary {
+  AccountSummary, Standing, accepted_in_summary, debit_in, has_each_account_once, is_dated,
+}
 import ./window
 
 pub type Accounts = store.Table<Text, Account>
-
-// An account's limit, and what the last seven days had used of it before a batch.
-// - `as_of` is the account's time, which dates the batch's debit. It's later than the batch's own
-//   if the clock had been set back, and none for a batch that was released by hand.
-pub data Standing { limit: Cents, used: Cents, as_of: Moment? = none }
-
-// What a batch did to one account. One that's closed or has no limit has no standing.
-pub data AccountSummary { account: Text, standing: Standing?, totals: Totals }
-
-pub spec fn accepted_in_summary(rows: [AccountSummary], id: Str) -> Int {
-  rows.sum(row => if row.account == id { row.totals.accepted_cents } else { 0 })
-}
-
-// The debit that a summary has for an account, or none if no cents were accepted for it.
-pub spec fn debit_in(rows: [AccountSummary], id: Str) -> Debit? {
-  row = try rows.last()
-  cents = row.totals.accepted_cents
-  if row.account != id or cents == 0 { return debit_in(rows[..rows.size - 1], id) }
-  Debit { time: try row.standing?.as_of, cents: try Cents.of(cents) }
-}
-
-// Whether `debit` is for these cents, and is dated at the account's time.
-pub spec fn is_dated(debit: Debit?, cents: Int, account: Account?) -> Bool {
-  dated = debit else return cents == 0
-  dated.cents == cents and account?.as_of == dated.time
-}
-
-// Whether there's one row for each account that has an item, and no other row.
-pub spec fn has_each_account_once(rows: [AccountSummary], outcomes: [Outcome]) -> Bool {
-  every id: Text {
-    rows.count(row => row.account == id) == if screening.has_item_for(outcomes, id) { 1 } else { 0 }
-  }
-}
 
 pub spec fn is_closed(accounts: Accounts, id: Str) -> Bool { accounts.row(id)?.is_closed == true }
 
@@ -202,20 +172,6 @@ fn debit(edit accounts: Accounts, id: Str, amount: Cents, now: Moment) -> Standi
   account.debit(amount)
   accounts.put(id, account)
   standing
-}
-
-// Returns a batch's debit for each account that had any cents accepted.
-pub fn debits_in(rows: [AccountSummary]) -> Map<Text, Debit> {
-  claim every id: Text { result.get(id) == debit_in(rows, id) }
-
-  var debits = Map<Text, Debit>()
-  for row in rows {
-    if row.totals.accepted_cents == 0 { continue }
-    time = row.standing?.as_of else panic("an undecided batch's debits are dated")
-    debits[row.account] = Debit { time, cents: row.totals.accepted_cents }
-  }
-
-  debits
 }
 
 // Whether `after` is `before` with a batch's debit moved to the account's present time. An account

@@ -1,4 +1,5 @@
-import ./screening { Reason }
+import ./screening { Reason, Totals }
+import ./summary { debits_in }
 
 // With few accounts and small numbers, items often meet, and limits are often reached.
 table Holder | id: Str | limit: Int? {

@@ -6,8 +6,9 @@ import server/store
 import ./account { Account }
 import ./batch { Header }
 import ./decision { Decision, Signature, Status }
-import ./ledger { AccountSummary, Accounts, accepted_in_summary, debit_in }
+import ./ledger { Accounts }
 import ./screening { Totals }
+import ./summary { AccountSummary, accepted_in_summary, debit_in }
 import ./window
 
 // A return or release file is on disk, unless the draft that was put there had gone stale by the
@@ -206,7 +207,7 @@ spec fn debits_match_summaries(before: State, after: State, id: Str, now: Moment
 spec fn has_dated_debits(before: State, after: State, batch_id: Str) -> Bool {
   rows = after.summaries.row(batch_id) else return true
   before.summaries.row(batch_id) is not none or every id: Text {
-    ledger.is_dated(debit_in(rows, id), accepted_in_summary(rows, id), after.accounts.row(id))
+    summary.is_dated(debit_in(rows, id), accepted_in_summary(rows, id), after.accounts.row(id))
   }
 }
 

@@ -12,6 +12,7 @@ import ./release_file
 import ./return_file
 import ./screening
 import ./state { database, GeneratedFile, KeyHash, Screened, State }
+import ./summary
 
 // A repeat is a file that had been screened already, so nothing was applied this time.
 pub data Receipt { id: Text, screened: Screened, is_repeat: Bool }
@@ -196,7 +197,7 @@ fn save(
     result.screened.header == batch.header
       and screening.adds_up(result.screened.totals, right, none)
       and state.summaries.row(result.id) is some(rows)
-      and ledger.has_each_account_once(rows, right)
+      and summary.has_each_account_once(rows, right)
       and rows.all(row => screening.adds_up(row.totals, right, row.account))
       and identical(result.screened.original, original)
   }
