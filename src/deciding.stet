@@ -2,8 +2,8 @@
 import error
 import server/saved_state { Tx }
 import ./account { Debit }
+import ./decided_debits { DebitEnded }
 import ./decision { Explanation, Signature }
-import ./ledger { DebitEnded }
 import ./state { GeneratedFile, Screened, State }
 import ./summary
 
@@ -35,7 +35,7 @@ pub fn release(edit state: State, tx: Tx, id: Str) -> Screened {
 
   // A batch looks held again if the clock is set back, but its room may have been used meanwhile.
   debits = debits_of(state, id)
-  ledger.release(edit state.accounts, debits, tx.now) catch DebitEnded {} { fail expired() }
+  decided_debits.move(edit state.accounts, debits, tx.now) catch DebitEnded {} { fail expired() }
   screened.decision = :released(Signature { operator: tx.user_id, time: tx.now })
   state.batches.put(id, screened)
   screened
@@ -43,7 +43,7 @@ pub fn release(edit state: State, tx: Tx, id: Str) -> Screened {
 
 spec fn has_ended_debit(state: State, batch_id: Str, now: Moment) -> Bool {
   state.summaries.row(batch_id) is some(rows) and any id: Text {
-    ledger.is_too_late(state.accounts.row(id), summary.debit_in(rows, id), now)
+    decided_debits.is_too_late(state.accounts.row(id), summary.debit_in(rows, id), now)
   }
 }
 
@@ -68,7 +68,7 @@ pub fn withdraw(edit state: State, tx: Tx, id: Str, reason: Explanation) -> Scre
   }
 
   debits = debits_of(state, id)
-  ledger.withdraw(edit state.accounts, debits)
+  decided_debits.end(edit state.accounts, debits)
   screened.decision = :withdrawn(Signature { operator: tx.user_id, time: tx.now }, reason)
   state.batches.put(id, screened)
   screened

@@ -1,5 +1,4 @@
 import ./screening { Reason, Totals }
-import ./summary { debits_in }
 
 // With few accounts and small numbers, items often meet, and limits are often reached.
 table Holder | id: Str | limit: Int? {
@@ -8,7 +7,7 @@ table Holder | id: Str | limit: Int? {
   unknown    | "U"     | none
 }
 
-type SmallAmount = Int where 0 <= it <= 12
+pub type SmallAmount = Int where 0 <= it <= 12
 type Days = Int where 0 <= it <= 8
 type Jitter = Int where -1 <= it <= 1
 
@@ -18,7 +17,7 @@ data Upload { days: Days, jitter: Jitter, debits: List<(Holder, SmallAmount)> }
 // The model keeps every accepted debit for ever.
 data Accepted { holder: Holder, ms: Int, cents: Int }
 
-const day_ms = 86_400_000
+pub const day_ms = 86_400_000
 
 fn used_in_week_to(end_ms: Int, holder: Holder, history: [Accepted]) -> Int {
   history
@@ -33,7 +32,7 @@ fn model_debit(edit history: List<Accepted>, holder: Holder, ms: Int, cents: Int
   none
 }
 
-fn opened_accounts() -> Accounts {
+pub fn opened_accounts() -> Accounts {
   var accounts: Accounts = store.Table()
   for holder in Holder.all {
     if holder.limit is some(limit) { accounts.put(holder.id, Account(limit, Moment.epoch())) }
@@ -84,48 +83,4 @@ test "the summary says how each account stood before the batch" {
       totals: Totals { rejected_count: 1, rejected_cents: 2 },
     },
   ]
-}
-
-type Step = Int where -3 <= it <= 7
-type Event = screened(SmallAmount) | released(u8) | withdrawn(u8) | clock_moved(Step)
-
-// An accepted debit, and the day that it counts from.
-data Entry { debits: Map<Text, Debit>, cents: Int, day: Int, is_decided: Bool = false }
-
-// In the model, each batch has an entry of its own, and the account's day never goes back.
-test "a decision changes only its own debit, even while the clock goes back and forth" (
-  events: List<Event>,
-) {
-  var accounts = opened_accounts(), entries = List<Entry>(), clock = 0, day = 0
-  for event in events {
-    now = Moment.from_ms(clock * day_ms)
-    match event {
-      :clock_moved(days) => clock += days
-      :screened(amount) => {
-        outcomes = screen(accounts, [Item { reference: "R", account: "L", amount }], now)
-        debits = debits_in(debit_accepted(edit accounts, outcomes, now))
-        day = max(day, clock)
-        if not debits.is_empty() { entries.push(Entry { debits, cents: amount, day }) }
-      }
-      :released(index) => {
-        edit entry = entries.get(index % 4) else continue
-        if entry.is_decided { continue }
-        if max(day, clock) - entry.day >= 7 {
-          expect release(edit accounts, entry.debits, now) fails DebitEnded {}
-        } else {
-          release(edit accounts, entry.debits, now)
-          day = max(day, clock)
-          entry = Entry { ..entry, day, is_decided: true }
-        }
-      }
-      :withdrawn(index) => {
-        edit entry = entries.get(index % 4) else continue
-        if entry.is_decided { continue }
-        withdraw(edit accounts, entry.debits)
-        entry = Entry { ..entry, cents: 0, is_decided: true }
-      }
-    }
-
-    expect accounts.get("L")?.used() == entries.filter(it => day - it.day < 7).sum(it => it.cents)
-  }
 }

@@ -5,6 +5,7 @@ import server/saved_state { Tx }
 import server/store
 import ./account { Account }
 import ./batch { Header }
+import ./decided_debits
 import ./decision { Decision, Signature, Status }
 import ./ledger { Accounts }
 import ./screening { Totals }
@@ -231,9 +232,9 @@ spec fn debits_match_decision(before: State, after: State, batch_id: Str, now: M
     was = before.accounts.row(id)
     account = after.accounts.row(id)
     if screened.decision is :withdrawn(_, _) {
-      ledger.ends_debit(was, account, debit_in(rows, id))
+      decided_debits.ends_debit(was, account, debit_in(rows, id))
     } else {
-      ledger.moves_debit(was, account, debit_in(rows, id), now)
+      decided_debits.moves_debit(was, account, debit_in(rows, id), now)
     }
   }
 }
