@@ -26,6 +26,12 @@ pub spec fn is_padded(field: [u8], code: [u8]) -> Bool {
   code.is_prefix_of(field) and every i in code.size..field.size { field[i] == ' ' }
 }
 
+pub proof fn code_is_padded(code: Text, width: Int) {
+  require 0 <= width <= 20, is_code(code, width)
+  claim code.bytes.pad_end(width, ' ').size == width
+  claim is_padded(code.bytes.pad_end(width, ' '), code)
+}
+
 spec fn is_header_line(line: [u8], header: Header) -> Bool {
   line.size == 19
     and line[0] == 'H'
@@ -153,3 +159,17 @@ fn unpadded(field: Str) -> Str {
 }
 
 fn digits(field: Str, expected: Expected) -> Int { Int(field.parse_digits(10) else fail expected) }
+
+// The next three write the return and release files. `kind` is the letter that starts a line.
+pub fn begin_file(kind: Str, header: Header) -> Text {
+  "{kind}{header.client.pad_end(10)}{header.number.zero_pad(8)}\n"
+}
+
+pub fn add_item(edit file: Text, kind: Str, item: Item, reason_code: Str = "") {
+  file.add("{kind}{item.reference.pad_end(16)}{item.account.pad_end(20)}")
+  file.add("{item.amount.zero_pad(12)}{reason_code}\n")
+}
+
+pub fn add_trailer(edit file: Text, count: Int, total: Int) {
+  file.add("T{count.zero_pad(5)}{total.zero_pad(18)}\n")
+}

@@ -34,17 +34,17 @@ pub spec fn contents(header: Header, outcomes: [Outcome]) -> [u8] {
 pub fn write(header: Header, outcomes: [Outcome]) -> Text {
   claim result == contents(header, outcomes)
 
-  var file = "H{header.client.pad_end(10)}{header.number.zero_pad(8)}\n", count = 0, total = 0
+  var file = layout.begin_file("H", header), count = 0, total = 0
   for done, Outcome { item, rejection } in outcomes {
     invariant file == header_line(header) + item_lines(outcomes[..done])
 
     if rejection is not none { continue }
-    file.add("D{item.reference.pad_end(16)}{item.account.pad_end(20)}{item.amount.zero_pad(12)}\n")
+    layout.add_item(edit file, "D", item)
     count += 1
     total += item.amount
   }
 
-  file.add("T{count.zero_pad(5)}{total.zero_pad(18)}\n")
+  layout.add_trailer(edit file, count, total)
   file
 }
 
@@ -52,8 +52,8 @@ pub fn write(header: Header, outcomes: [Outcome]) -> Text {
 pub proof fn line_reads_back(item: Item) {
   claim item_line(item).size == 50 and layout.is_item_line(item_line(item)[..49], item)
 
-  return_file.code_is_padded(item.reference, 16)
-  return_file.code_is_padded(item.account, 20)
+  layout.code_is_padded(item.reference, 16)
+  layout.code_is_padded(item.account, 20)
   number_reads_back(item.amount, 12)
 }
 

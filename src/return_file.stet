@@ -1,28 +1,7 @@
 // The return file, which tells a client which of its items were rejected, and why.
 import ./batch { Batch, Header, Item }
-import ./account { is_code }
 import ./layout { is_padded }
 import ./screening { Outcome, Reason }
-
-pub data Returned { item: Item, reason: Reason }
-
-pub fn returned_items(outcomes: [Outcome]) -> List<Returned> {
-  // Exactly the rejected items, in file order, each with its reason.
-  claim result.map(it => Outcome { item: it.item, rejection: it.reason })
-    == outcomes.filter(outcome => outcome.rejection is not none)
-
-  claim result.flat_map(it => item_line(it.item, it.reason)) == item_lines(outcomes)
-  claim result.size == outcomes.count(it => it.rejection is not none)
-  claim result.sum(it => it.item.amount)
-    == outcomes.sum(it => if it.rejection is none { 0 } else { it.item.amount })
-
-  var returned = List<Returned>()
-  for outcome in outcomes {
-    if outcome.rejection is some(reason) { returned.push(Returned { item: outcome.item, reason }) }
-  }
-
-  returned
-}
 
 spec fn header_line(header: Header) -> [u8] {
   "R" + header.client.bytes.pad_end(10, ' ') + zero_padded(header.number, 8) + "\n"
@@ -63,17 +42,17 @@ pub spec fn contents(header: Header, outcomes: [Outcome]) -> [u8] {
 pub fn write(header: Header, outcomes: [Outcome]) -> Text {
   claim result == contents(header, outcomes)
 
-  returned = returned_items(outcomes)
-  var file = "R{header.client.pad_end(10)}{header.number.zero_pad(8)}\n"
-  for done, Returned { item, reason } in returned {
-    invariant file
-      == header_line(header) + returned[..done].flat_map(it => item_line(it.item, it.reason))
+  var file = layout.begin_file("R", header), count = 0, total = 0
+  for done, Outcome { item, rejection } in outcomes {
+    invariant file == header_line(header) + item_lines(outcomes[..done])
 
-    file.add("X{item.reference.pad_end(16)}{item.account.pad_end(20)}")
-    file.add("{item.amount.zero_pad(12)}{reason.code}\n")
+    reason = rejection else continue
+    layout.add_item(edit file, "X", item, reason.code)
+    count += 1
+    total += item.amount
   }
 
-  file.add("T{returned.size.zero_pad(5)}{returned.sum(it => it.item.amount).zero_pad(18)}\n")
+  layout.add_trailer(edit file, count, total)
   file
 }
 
@@ -84,8 +63,8 @@ pub proof fn line_has_its_columns(item: Item, reason: Reason) {
   claim is_padded(line[1..17], item.reference) and is_padded(line[17..37], item.account)
   claim line[37..49].parse_digits(10) == item.amount
 
-  code_is_padded(item.reference, 16)
-  code_is_padded(item.account, 20)
+  layout.code_is_padded(item.reference, 16)
+  layout.code_is_padded(item.account, 20)
   number_reads_back(item.amount, 12)
 }
 
@@ -96,10 +75,4 @@ pub proof fn no_item_is_listed_twice(batch: Batch, earlier: Int, later: Int, a: 
 
   line_has_its_columns(batch.items[earlier], a)
   line_has_its_columns(batch.items[later], b)
-}
-
-pub proof fn code_is_padded(code: Text, width: Int) {
-  require 0 <= width <= 20, is_code(code, width)
-  claim code.bytes.pad_end(width, ' ').size == width
-  claim is_padded(code.bytes.pad_end(width, ' '), code)
 }
