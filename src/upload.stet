@@ -5,14 +5,16 @@ import sha256
 import server/attachments
 import server/http { Request, SignedIn }
 import server/saved_state { Tx }
-import ./batch { Batch, Header, Mismatch }
-import ./layout { AfterTrailer, Malformed }
+import ./bad_file
+import ./batch { Batch, Header }
+import ./layout
 import ./ledger
 import ./release_file
 import ./return_file
 import ./screening
 import ./state { database, GeneratedFile, KeyHash, Screened, State }
 import ./summary
+import ./upload_key
 
 // A repeat is a file that had been screened already, so nothing was applied this time.
 pub data Receipt { id: Text, screened: Screened, is_repeat: Bool }
@@ -36,8 +38,8 @@ pub fn receive(operator: SignedIn<Text>, request: Request, file: [u8]) -> Receip
   // It takes one try, so nothing that others do meanwhile can keep a batch waiting.
   claim attachments.create_many.calls.size <= 1
 
-  batch = request.compute(() => Frozen.of(read_or_refuse(file)))
-  key = read_key(request)
+  batch = request.compute(() => Frozen.of(bad_file.read_or_refuse(file)))
+  key = upload_key.from_request(request)
 
   // The disk may be full, so an upload that has nothing to save is answered before any file is
   // written. Any other is looked up again when it's saved.
@@ -69,19 +71,6 @@ pub fn receive(operator: SignedIn<Text>, request: Request, file: [u8]) -> Receip
       save(edit state, edit tx, batch, key, files[0], return_draft, release_draft)
     },
   )
-}
-
-// The library only honors this header in `database.write`. This refuses the same keys as that does.
-fn read_key(request: Request) -> KeyHash? {
-  sent = request.header("idempotency-key") catch error.Error { status: 400, .. } { fail odd_key() }
-  key = try sent
-  if key.is_empty() { fail odd_key() }
-  sha256.sha256(key)
-}
-
-fn odd_key() -> error.Error {
-  refusal = error.bad_request("must be sent once, and can't be empty", code: "odd_key")
-  error.with_field(refusal, "idempotency-key")
 }
 
 // `file` is the stored file that has `text`.
@@ -248,40 +237,5 @@ fn is_new_key(state: State, operator: Str, key: KeyHash?) -> Bool {
 fn keep_key(edit state: State, tx: Tx, key: KeyHash?, batch_id: Str) {
   if key is some(hash) and is_new_key(state, tx.user_id, key) {
     state.upload_keys.insert((tx.user_id, hash), batch_id)
-  }
-}
-
-fn read_or_refuse(file: [u8]) -> Batch {
-  layout.read_batch(file) catch refusal {
-    fail match refusal {
-      Malformed { line, expected } =>
-        error.new(422, "line {line} should have {expected.description}", code: "malformed")
-      AfterTrailer { line } => error.new(
-        422,
-        "line {line} follows the trailer, which must be the last line",
-        code: "malformed",
-      )
-      Mismatch(mismatch) => mismatch_error(mismatch)
-    }
-  }
-}
-
-fn mismatch_error(mismatch: Mismatch) -> error.Error {
-  match mismatch {
-    :count(stated, actual) => error.new(
-      422,
-      "the trailer's count is {stated}, but the file's is {actual}",
-      code: "count_mismatch",
-    )
-    :total(stated, actual) => error.new(
-      422,
-      "the trailer's total is {stated} cents, but the items add up to {actual}",
-      code: "total_mismatch",
-    )
-    :repeated_reference(index) => error.new(
-      422,
-      "line {index + 2} has the reference of an earlier item",
-      code: "repeated_reference",
-    )
   }
 }
