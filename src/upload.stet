@@ -1,6 +1,5 @@
 // Takes an uploaded batch: reads it, screens it, and saves the result with its files.
 import codec
-import error
 import sha256
 import server/attachments
 import server/http { Request, SignedIn }
@@ -10,14 +9,12 @@ import ./batch { Batch, Header }
 import ./layout
 import ./ledger
 import ./release_file
+import ./repeats { Receipt }
 import ./return_file
 import ./screening
 import ./state { database, GeneratedFile, KeyHash, Screened, State }
 import ./summary
 import ./upload_key
-
-// A repeat is a file that had been screened already, so nothing was applied this time.
-pub data Receipt { id: Text, screened: Screened, is_repeat: Bool }
 
 pub fn receive(operator: SignedIn<Text>, request: Request, file: [u8]) -> Receipt {
   // Nothing is stored or changed until the whole file has been read, and agrees with its trailer.
@@ -43,12 +40,15 @@ pub fn receive(operator: SignedIn<Text>, request: Request, file: [u8]) -> Receip
 
   // The disk may be full, so an upload that has nothing to save is answered before any file is
   // written. Any other is looked up again when it's saved.
-  answer = database.read(request, state => {
-    repeat = find_repeat(state, operator.id, key, batch.header, codec.hex(sha256.sha256(file)))
-    if is_new_key(state, operator.id, key) { none } else { repeat }
+  finding = database.read(request, state => {
+    repeats.look_up(state, operator.id, key, batch.header, codec.hex(sha256.sha256(file)))
   })
 
-  if answer is some(repeat) { return repeat }
+  match finding {
+    :repeat(receipt) => return receipt
+    :conflict(conflict) => fail conflict.refusal()
+    :new_batch | :repeat_with_new_key(_) => {}
+  }
 
   // A file has to be on disk before the change that refers to it, so the return and release files
   // are drafted first. Another batch, a decision, a new limit or the passing of time may make the
@@ -99,32 +99,6 @@ spec fn is_number_used(state: State, header: Header) -> Bool {
 // The id of the batch that an operator's key belongs to.
 spec fn keyed_id(state: State, operator: Str, key: KeyHash?) -> Text? {
   state.upload_keys.row((operator, try key))
-}
-
-// Returns the batch that has an upload's key, or else its number. Fails if that's another file's.
-fn find_repeat(
-  state: State,
-  operator: Str,
-  key: KeyHash?,
-  header: Header,
-  file_hash: Str,
-) -> Receipt? {
-  if key is some(hash) and state.upload_keys.get((operator, hash)) is some(id) {
-    screened = state.batches.get(id) else panic("a key has a batch")
-    if screened.header != header or screened.original.sha256 != file_hash {
-      fail error.conflict("the key was used for another file", code: "key_reused")
-    }
-
-    return Receipt { id, screened, is_repeat: true }
-  }
-
-  (id, screened) =
-    try state.batches.find(it => it.client_and_number, (header.client, header.number))
-  if screened.original.sha256 != file_hash {
-    fail error.conflict("the client has sent another file with this number", code: "number_used")
-  }
-
-  Receipt { id, screened, is_repeat: true }
 }
 
 fn save(
@@ -204,9 +178,14 @@ fn save(
   }
 
   header = batch.header
-  if find_repeat(state, tx.user_id, key, header, original.sha256) is some(repeat) {
-    keep_key(edit state, tx, key, repeat.id)
-    return repeat
+  match repeats.look_up(state, tx.user_id, key, header, original.sha256) {
+    :repeat(receipt) => return receipt
+    :conflict(conflict) => fail conflict.refusal()
+    :repeat_with_new_key(receipt) => {
+      upload_key.assign(edit state, tx, key, receipt.id)
+      return receipt
+    }
+    :new_batch => {}
   }
 
   outcomes = ledger.screen(state.accounts, batch.items, tx.now)
@@ -226,16 +205,6 @@ fn save(
 
   state.batches.insert(id, screened)
   state.summaries.insert(id, summaries)
-  keep_key(edit state, tx, key, id)
+  upload_key.assign(edit state, tx, key, id)
   Receipt { id, screened, is_repeat: false }
-}
-
-fn is_new_key(state: State, operator: Str, key: KeyHash?) -> Bool {
-  key is some(hash) and not state.upload_keys.has((operator, hash))
-}
-
-fn keep_key(edit state: State, tx: Tx, key: KeyHash?, batch_id: Str) {
-  if key is some(hash) and is_new_key(state, tx.user_id, key) {
-    state.upload_keys.insert((tx.user_id, hash), batch_id)
-  }
 }
