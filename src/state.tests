@@ -1,5 +1,6 @@
 // Each test breaks a rule in `State.rules` on purpose. The routes never do, so nothing else would
-// notice if a rule were weakened or removed.
+// notice if a rule were weakened or removed. Of the rules that are only proved, a test can run just
+// `keeps_debits`.
 
 // Ann makes each change, at this time.
 const now = Moment.from_seconds(1_800_000_000)
