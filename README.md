@@ -1,33 +1,34 @@
 # Debit Batch Screener
 
-An HTTP service that screens batches of debits against each account's rolling seven-day limit. It takes a batch's items in file order, and rejects each one that would breach its account's limit. It keeps the batch, a return file of the rejected items, and a summary for each account. An operator then releases the batch, which gives a release file of the accepted items, or withdraws it. NOTES.md has the decisions that SPEC.md left open.
+This HTTP service helps a payments desk keep each account within its rolling seven-day limit. An operator uploads a client's batch of debits. The service takes the items in file order, and rejects each one that would breach its account's limit. It keeps the batch, a return file of the rejected items and a summary for each account. An operator then releases the batch, which gives a release file of the accepted items, or withdraws it.
 
-## Running it
+## Screening and releasing a batch
+
+Build the server, start it with one operator, and wait until it's ready:
 
     stet build
-    export TOKEN=$(od -An -N16 -tx1 /dev/urandom | tr -d ' ')
+    TOKEN=$(od -An -N16 -tx1 /dev/urandom | tr -d ' ')
     OPERATOR_TOKENS=ann:$TOKEN tmp/main &
+    curl -s --retry 5 --retry-connrefused 127.0.0.1:8080/healthz
 
-`OPERATOR_TOKENS` lists the operators, as `name:token` pairs with commas between them. `HOST` (127.0.0.1), `PORT` (8080) and `DATA` (data) say where it listens and keeps its data.
-
-**Keep the machine's clock right.** A clock that's wrong in either direction can let a limit be spent twice. A fast one ends debits early, and a slow one dates them too early, so that they end early once it's put right. NOTES.md has the details.
+`OPERATOR_TOKENS` lists `name:token` pairs, with commas between them. `HOST` (127.0.0.1), `PORT` (8080) and `DATA` (data) say where the server listens and keeps its data.
 
 Give an account a limit of $100, and screen a batch of $70, $80 and $30:
 
     desk() { curl -s -H "Authorization: Bearer $TOKEN" "$@"; }
     desk -X PUT 127.0.0.1:8080/accounts/A-1 --json '{"limit_cents": 10000}'
-    printf '%s\n' \
+    ID=$(printf '%s\n' \
       'HACME      00000001' \
       'DINV-1           A-1                 000000007000' \
       'DINV-2           A-1                 000000008000' \
       'DINV-3           A-1                 000000003000' \
       'T00003000000000000018000' |
-      desk 127.0.0.1:8080/batches --data-binary @- > /tmp/batch.json
-    ID=$(cut -d '"' -f 4 /tmp/batch.json)
-    desk 127.0.0.1:8080/batches/$ID/return
+      desk 127.0.0.1:8080/batches -H 'Idempotency-Key: first-upload' --data-binary @- |
+      cut -d '"' -f 4)
     desk 127.0.0.1:8080/batches/$ID/summary
+    desk 127.0.0.1:8080/batches/$ID/return
 
-The return file is:
+The $80 doesn't fit, so the return file is:
 
     RACME      00000001
     XINV-2           A-1                 000000008000AM14
@@ -42,141 +43,111 @@ Release the batch, and download the other two items:
 
 | Route | What it does |
 |-|-|
-| `PUT /accounts/:id` | Sets `limit_cents`, and opens the account if it's new or closed. 409 `limit_too_low` if the last seven days have used more |
-| `GET /accounts/:id` | Shows the limit, and how much of it is used and available |
-| `DELETE /accounts/:id` | Closes the account at once, and answers 204. 404 if it was never opened, or is closed already |
+| `PUT /accounts/:id` | Sets `limit_cents`, and opens a new or closed account. A limit below what the last seven days have used gets 409 `limit_too_low` |
+| `GET /accounts/:id` | Shows the limit, and how much is used and available |
+| `DELETE /accounts/:id` | Closes the account and answers 204, or gets 404 if it isn't open |
 | `POST /batches` | Screens the file in the body, and answers 201 with its record |
-| `GET /batches` | Lists the records, newest first. Pass a page's `next` as `?from=`, and its size as `?limit=` (1 to 200). `?status=held`, or another status, lists only those |
-| `GET /batches/:id` | Shows a record: the client, number, operator, time and totals, and `status`, `decided_by`, `decided_at` and `reason` |
+| `GET /batches` | Lists the records, newest first. It takes `?status=`, `?limit=` (1 to 200) and, as `?from=`, a page's `next` |
+| `GET /batches/:id` | Shows a record, with its totals, status and decision |
 | `GET /batches/:id/original` | Downloads the file as it was uploaded |
 | `GET /batches/:id/return` | Downloads the return file |
-| `GET /batches/:id/summary` | Downloads the batch's totals for each account, as CSV for a spreadsheet. An account that it might change gets a `'` before it, as in `'007` and `'A-1`, but not `12` or `ACME` |
-| `POST /batches/:id/release` | Releases a held batch, and answers with its record. 409 `expired` or `withdrawn` |
-| `GET /batches/:id/release` | Downloads the release file. 409 `not_released` |
-| `POST /batches/:id/withdraw` | Withdraws a held or expired batch, given a `reason` of 1 to 200 characters, and answers with its record. 409 `released` |
-| `GET /healthz` | Says whether it's ready. Only this needs no token |
+| `GET /batches/:id/summary` | Downloads each account's totals as CSV |
+| `POST /batches/:id/release` | Releases a held batch, or gets 409 `expired` or `withdrawn` |
+| `GET /batches/:id/release` | Downloads the release file, or gets 409 `not_released` |
+| `POST /batches/:id/withdraw` | Withdraws a batch, given a `reason` of 1 to 200 characters, or gets 409 `released` |
+| `GET /healthz` | Says whether the server is ready. Only this needs no token |
 
-A bad file gets 422, with the error `malformed`, `count_mismatch`, `total_mismatch` or `repeated_reference`, and nothing of it is kept. One over 6 MB gets 413.
+### The layout
 
-A batch is known by its client and number. The very same file gets 200 and the first record, so it's safe to send it again. That holds on a full disk too, unless it comes with a new key, which has to be saved. Another file with that client and number gets 409 `number_used`. Only a withdrawal frees the number, and the next file with it is then a new batch, even if it's the same file, unless it comes with a key that's been used.
+A batch is a header, up to 99,999 items and a trailer. Lines are ASCII, and end in LF or CR LF.
 
-**Send each upload with an `Idempotency-Key` header of its own, and retry with the same one,** so that a late retry can't bring back a withdrawn batch. Once an upload with a key has got 200 or 201, the same file with that key gets 200 and that batch's record as it now stands, and nothing is applied. Another good file with that key gets 409 `key_reused`. A refused upload uses up no key, and a key that's empty or sent twice gets 400 `odd_key`.
-
-Each operator has their own keys. **An upload's key never expires,** and outlasts a restart. The other routes' keys last 24 hours, and aren't compared with uploads' keys. An earlier build kept no upload's key, and won't start on data that has one.
-
-## A batch's status
-
-| Status | When | Its accepted items count against their limits |
-|-|-|-|
-| `held` | From its screening | Yes |
-| `expired` | If it's still held 168 hours later | No, unless the clock has been wrong (below) |
-| `released` | Once an operator releases it. Nothing is screened again | Until 168 hours after the release |
-| `withdrawn` | Once an operator withdraws it. What other batches had rejected stays rejected | No |
-
-**An expired batch can still count if the clock was behind an account's time when the batch was screened.** That happens when the clock has been set back, whether it went slow or a fast one was put right. An account's time never goes back, so the debit is dated at that later time and counts for 168 hours from it, while the batch expires 168 hours after its own `screened_at`. Withdrawing the batch makes room at once.
-
-Any operator may decide any batch. A decision is final, and repeating it gets 200 and changes nothing.
-
-Batches from before there were decisions were released by hand. They show as `released`, with the other three fields null, their debits end 168 hours after their screening, and asking for their release file gets 404. An earlier build won't start on data that this one has added a batch to, so back it up before you upgrade.
-
-## A closed account
-
-A closed account is treated as one that has no limit. Showing it gets 404, each item that's screened for it gets `AC01`, and its row in that batch's summary has the three limit columns empty. Earlier batches stay as they were, and can still be released or withdrawn, so to turn away a held batch's items for it, withdraw the batch and upload it again.
-
-Setting a limit opens it again. Its debits of the last seven days still count then, so a limit below them gets 409 `limit_too_low`, and it stays closed. An earlier build won't start on data in which an account has been closed.
-
-## The layout
-
-A batch is a header, up to 99,999 items and a trailer. Lines are ASCII, have exactly these widths, and end in LF or CR LF.
-
-| Line | Column 1 | Then, with each field's width |
+| Line | Column 1 | Then, with each field's exact width |
 |-|-|-|
 | Header | `H` | client (10), batch number (8) |
 | Item | `D` | reference (16), account (20), amount in cents (12) |
 | Trailer | `T` | count of items (5), total in cents (18) |
 
-Numbers are digits, padded with zeros on the left. A client, a reference or an account is capitals, digits and hyphens, padded with spaces on the right. No two items in a batch may have the same reference.
+Numbers are padded with zeros on the left. The other fields are capitals, digits and hyphens, padded with spaces on the right. A bad file gets 422 `malformed`, `count_mismatch`, `total_mismatch` or `repeated_reference`, and one over 6 MB gets 413.
 
-A return file has the batch's header with `R` for `H`, each rejected item with `X` for `D` and a reason code after it, and a trailer for those items. `AM14` means that the item would breach the limit, and `AC01` that the account is closed or has no limit.
+A release file has the same layout. A return file has `R` for `H`, `X` for `D`, and a code after each item. `AM14` means that the item would breach the limit, and `AC01` that the account is closed or has no limit.
 
-A release file has the layout of a batch: the header, the accepted items in file order, and a trailer for those. Its lines end in LF, and it has no byte order mark.
+### Sending a file again
 
-## Size
+**Send each upload with an `Idempotency-Key` of its own, and retry with the same one,** so that a late retry can't bring back a withdrawn batch. Once an upload has been saved, a retry gets 200 and the batch's record, and another file with that key gets 409 `key_reused`. An upload's key never expires.
 
-In our runs, a batch of 99,999 items for as many accounts took 0.6 s, and about 2.2 s when those accounts had had 120 such batches that week. The 129th was refused with 413, with nothing applied, and by then the data took 11 GB of disk and a restart took about 80 s. Releasing or withdrawing one took 0.3 s at first, and 1.5 s by then. Less memory brings that point nearer: with `STET_MEMORY=600M`, the 56th batch for 30,000 accounts got 507. Nothing is ever deleted. Files are on disk, including a release file for every batch, which is written when it's screened. But accounts, records and summaries are in memory, which grew by about 26 MB for each of those batches. A return file and a release file are kept in memory too, at up to 54 bytes an item, if another batch, a decision, a new limit, a closing or a debit's end changed them while their batch was being uploaded.
+A client's batch number also stays in use until its batch is withdrawn. Until then the very same file gets 200, and another gets 409 `number_used`.
 
-## When room runs out
+### A batch's status
 
-Any request that has something to save can be refused: an upload, a release, a withdrawal, a new limit or a closing. Nothing of it is applied. **`/healthz` may still answer 200,** so watch the disk's free space, and the log's warnings about memory.
-
-| What's short | What's refused | What to do |
+| Status | When | Whether its accepted items count against their limits |
 |-|-|-|
-| Disk | Every such request gets 507. Uploads are the first, since they have to leave twice the size of the saved rows free. Reads and downloads still work, and so does a repeat that has nothing to save | Free some space or enlarge the disk, and send the request again. It needs no restart. Don't delete anything in `DATA` |
-| Memory | Such a request gets 503 as memory runs low, or 507 once three quarters of it is in use. Large uploads, releases and withdrawals are the first, and a small request may still go through. A large repeat or download can be refused too | A 503 may pass, so try again. Otherwise restart with a higher `STET_MEMORY`, or with more memory if that isn't set, and send the request again. A restart alone may not help |
-| One request's own room | A batch or a decision whose accounts have too many debits gets 413 (see Size) | Wait until older debits have ended, or split the file if it's an upload |
+| `held` | From its screening | Yes |
+| `expired` | If it's still held 168 hours later | No, on a right clock |
+| `released` | Once any operator releases it | Until 168 hours after the release |
+| `withdrawn` | Once any operator withdraws it | No |
 
-For example, with `STET_MEMORY=300M` and 30,000 accounts, batches for 5,000 of them began to get 503 after about 200, and so did releases and withdrawals. As smaller batches filled the rest, they got 507.
+A decision is final, and repeating it changes nothing. A release screens nothing again, so **closing an account doesn't stop the items that a held batch already has for it.** To turn those away, withdraw the batch and upload it again with a new key.
 
-- **A refused closing leaves the account open,** and its items are accepted as soon as uploads go through. So send the closing again before any upload.
-- **A held batch's 168 hours run on** while its release is being refused. If it expires, withdraw it, and upload it again with a new key.
+## Operating it
 
-## What's proved, and what's tested
+- **Keep the machine's clock right.** A clock that's wrong in either direction can let a limit be spent twice. Once it has been set back, a debit can also count for too long, even after its batch has expired. Withdrawing the batch makes room.
+- **Read the server's log after a crash.** If the log of changes in `DATA` has been cut short, answered changes are lost and the server still starts, and only its own log says so.
+- **A closing waits its turn behind uploads,** so the account may accept items until the 204 arrives.
 
-The proofs take the store's word for what it holds, and the machine's clock for the time. They don't promise that a request gets through: it can still be refused for lack of room or time, and that none panics is only tested.
+### Upgrading
 
-### Proved of every route
+**Back up the data first.** An earlier build may not start once this one has saved a batch, a closing or an upload's key. Builds that ignored an upload's key didn't keep it, so a key that was sent to one protects no retry.
 
-These also cover any route that's added later (src/state.stet).
+A batch from before decisions shows as `released`, with no operator or time for that. It counts from its screening, and has no release file.
 
-- **The seven-day rule.** What's released for an account in any seven days is within its limit. So is what's accepted in them, leaving out withdrawn batches. The limit is the one that it has when those days end, or its last one if it's closed. A batch that was released by hand counts only from its screening.
-  - **This needs a right clock.** The days are the machine's, so a clock that's wrong in either direction can let a limit be spent twice in a real week.
-  - It's proved in two halves: the next two rules, and that such changes keep every week within the limit (src/window.stet). That the halves fit together was checked by reading.
-- An account is debited by exactly what a new batch's summary says was accepted for it. The debit stays for 168 hours, unless that batch is decided.
-- A withdrawal ends its own batch's debits, and a release starts their 168 hours again. Neither changes a limit, another batch, or any other debit that still counts.
-- A new batch's summary shows no accepted item and no limit for a closed account.
-- Closing an account, or opening it again, changes no other account and no batch. No upload or decision closes or reopens one.
-- No account is ever removed from the data, even once it's closed.
-- An upload's key is saved only under the operator who made the change, and for a batch that's stored. It's never removed, or given to another batch.
-- A batch's record says who saved it, and when. It starts as held, and is saved together with its summary. Neither is ever removed or altered, but for the decision.
-- A batch is decided at most once, so it's never both released and withdrawn. The record says who decided it, and when. It's never released 168 hours or more after its screening.
-- Every route but `GET /healthz` needs a token. Checking that token is only tested.
+### Size
 
-Every change is also checked at run time against four of these: that no account is removed, and the rules on keys, on a batch's record and on deciding it once. The same check keeps a client's number to one batch that isn't withdrawn.
+Nothing is ever deleted. Accounts, records and summaries are in memory. Files are on disk, except for a return or release file that another change affected during its upload. We measured batches of 99,999 items for as many accounts:
 
-### Proved of each step
+| | At first | After about 120 such batches in a week |
+|-|-|-|
+| An upload | 0.6 s | 2.2 s |
+| A release or a withdrawal | 0.3 s | 1.5 s |
+| A restart | | 80 s |
+| Disk | | 11 GB |
 
-These are proved of the steps that read a file, save a batch, decide one and work out a new limit. **That each route runs the right step with what it was sent, and refuses nothing else, is only tested.**
+Each batch took about 26 MB of memory, and the 129th got 413. With less memory, refusals come sooner.
 
-Reading a file:
-- A file is read as a batch exactly if its lines follow the layout, its trailer's count and total match its items, and their references differ. The batch then has just what the columns say. Which characters and line endings are allowed, and which error a bad file gets, are only tested.
-- An upload stores nothing until its file has been read as a batch.
+### When room runs out
 
-Saving a batch:
-- An upload's key is saved with the batch that it's answered with. A key that's been used never makes another batch: a file with the same hash gets that batch's record as it stands, and any other is refused. A refusal saves nothing, not even the key. Reading the key from the request is only tested.
-- A batch whose number is free, and whose key is new if it has one, is always saved, at the first try. It's screened against the accounts as they are at that moment, and its debits, totals and files all come from that one screening.
-- An item is accepted exactly if it fits in what its account has left, after earlier batches and the accepted items before it. Any other gets the right reason. Every item for a closed account is rejected as having no limit, even one for zero cents.
-- The return file's text is right in every byte: the header, a line for each rejected item in file order, and their count and total. The same goes for the release file and the accepted items. So each item is in exactly one of the two, once. That the files on disk hold those texts and the upload is only tested.
-- The summary has one row for each account in the batch, with the right counts and cents, and no other row.
-- If the number belongs to a batch that isn't withdrawn, nothing is saved but a new key, and a file is never answered with the record of one that has another hash. That the very same file gets its first record back without a key is only tested.
-- An upload that has nothing to save is answered before this step, by the same lookup. That it's given the right hash there, and that a new key still gets here, is only tested.
+Any request that has something to save can be refused, and then nothing of it is applied. **`/healthz` may still answer 200,** so watch the disk's free space and the log's warnings about memory.
 
-Deciding a batch:
-- Repeating a decision succeeds and changes nothing. The opposite decision is refused.
-- An undecided batch can always be withdrawn, and the reason is recorded.
-- An undecided batch can be released, unless it has expired or one of its debits has already ended.
+| Answer | Why | What to do before you send it again |
+|-|-|-|
+| 507 | The disk is full. An upload has to leave twice the size of the saved rows free | Free some space, but delete nothing in `DATA`. No restart is needed |
+| 503 or 507 | Memory is short, which can also stop a large repeat or download | A 503 may pass. Otherwise restart with a higher `STET_MEMORY`, or more memory if that isn't set. A restart alone may not help |
+| 413 | The accounts in a batch or a decision have too many debits | Wait for older debits to end, or split the upload |
 
-Setting a limit:
-- A limit is refused exactly if the last seven days have used more. Otherwise the account has that limit and is open. That the route then saves it is only tested.
-- A new limit never ends a debit that still counts.
+- **A refused closing leaves the account open,** so send it again before any upload.
+- **A held batch's 168 hours run on** while its release is refused. If it expires, withdraw it, and upload it again with a new key.
 
-### Only tested
+## What's proved, and what's only tested
 
-- The replies and downloads. That includes the status that's shown, a summary's three limit columns and its CSV, and that only a released batch gives out its release file.
-- That `DELETE` closes the account that it names.
-- Uploads, decisions and closings that race, and a clock that's moved.
-- That a batch, a decision or a closing is saved whole or not at all, through a crash or a bad disk.
-- The answers on a full disk, which is simulated. Those when memory is short were only tried by hand.
-- Data from before there were decisions, closings or keys.
-- That a stranger learns nothing of a batch, and that no token is logged or saved.
+The proofs trust the store and the machine's clock. What's proved "of every route" also covers a route that's added later. The rest is proved of one step, such as saving a batch, and **it's only tested that each route runs the right step with what it was sent, and refuses nothing else.**
 
-Weeks of random limits, closings, batches, retries, decisions and power cuts are compared with a model that forgets nothing. Random writes to every route are retried with their keys, and sent to a full disk. The built server screens, retries, releases and withdraws the largest batch, and then closes all of its accounts.
+**The seven-day rule.** On a right clock, it's proved of every route that what's released for an account in any seven days is within the limit that it has when they end. So is what's accepted in them, leaving out withdrawn batches. A batch from before decisions counts only from its screening. The proof has two halves, src/rules.stet and src/window.stet, and that they fit together was checked by reading.
+
+**Limits.** It's proved that a new limit is refused exactly if the last seven days have used more, and never ends a debit that still counts. Saving it is only tested.
+
+**Screening.** It's proved that an item is accepted exactly if it fits in what its open account has left at that place in the file, and otherwise gets the right code. Each account is debited by just what was accepted for it.
+
+**Bad files.** It's proved that a file is read as a batch exactly if it follows the layout, matches its trailer and repeats no reference, and that nothing is stored before then. The allowed characters, the line endings and the choice of error are only tested.
+
+**Files.** It's proved that the texts of the return and release files are right in every byte, so each item is in just one of them, once and in file order. The summary is proved to have the right counts and cents for each account. Its three limit columns, its CSV and what's on disk are only tested.
+
+**Repeats.** It's proved of the saving step that an upload makes a new batch exactly if its number is free and its key, if it has one, is new, and that the key is saved with it. It's proved of every route that no key is removed or changed. Reading the key, answering early when there's nothing to save, and giving the same file its record without a key are only tested.
+
+**Records.** It's proved of every route that a record names its operator and time, is saved with its summary, and is never removed or changed, but for its decision.
+
+**Decisions.** It's proved of every route that a batch is decided at most once, is never released after it has expired, and has only its own debits moved or ended. The deciding steps are proved to withdraw any undecided batch, and to release it unless it has expired or one of its debits has ended. That only a released batch gives out its release file is only tested.
+
+**Closings.** It's proved of every route that a new batch's summary has no accepted item for a closed account, and that closing or reopening one changes no other account and no batch. That `DELETE` closes the account that it names is only tested.
+
+**Access.** It's proved of every route but `/healthz` that it needs a token. Checking the token, and keeping it out of the log and the data, are only tested.
+
+The replies are only tested too, as are races, a moved clock, crashes, a full disk and old data. Nothing proves that a request won't panic. Weeks of random steps are compared with a model, and the built server is run with the largest batch. The answers when memory is short were only tried by hand.
